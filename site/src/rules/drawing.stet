@@ -1,0 +1,59 @@
+// What the maker draws. Coordinates are those of the drawing pad, from its center, with y down.
+import json { Json }
+
+pub const pad_width = 600
+pub const pad_height = 400
+
+// The part of the pad's height that stands for the ring.
+pub const pad_ring_height = 360
+
+// This is wider than the pad, since a drawing swings past its edges when it moves.
+pub const max_coordinate = 1000
+
+pub type Coordinate = Int where -max_coordinate <= it <= max_coordinate
+pub type PenWidth = Int where 2 <= it <= 60
+
+pub table Ink | label: Str | color: Literal {
+  soot        | "Soot"     | "#2b1d1a"
+  ivory       | "Ivory"    | "#fffaf0"
+  chestnut    | "Chestnut" | "#a8622f"
+  scarlet     | "Scarlet"  | "#c9302c"
+  blush       | "Blush"    | "#f0a196"
+  gold        | "Gold"     | "#eab238"
+  leaf        | "Leaf"     | "#4f8f4c"
+  peacock     | "Peacock"  | "#1f7391"
+}
+
+pub Ink is Json
+
+pub data Point is Json { x: Coordinate, y: Coordinate }
+
+// A filled stroke is closed, painted with its ink and outlined in soot, like a carved piece.
+pub data Stroke is Json { ink: Ink, width: PenWidth, is_filled: Bool, points: List<Point> }
+
+pub type Drawing = List<Stroke>
+
+pub fn Point.nearest(x: F64, y: F64) -> Point {
+  Point {
+    x: x.round().to_int_clamped(-max_coordinate, max_coordinate),
+    y: y.round().to_int_clamped(-max_coordinate, max_coordinate),
+  }
+}
+
+// The middle of the box that holds all of these drawings, or of the pad if they're blank.
+pub fn center_of(drawings: [Drawing]) -> Point {
+  var left: Coordinate = max_coordinate, right: Coordinate = -max_coordinate
+  var top: Coordinate = max_coordinate, bottom: Coordinate = -max_coordinate
+  for drawing in drawings {
+    for stroke in drawing {
+      for point in stroke.points {
+        left = min(left, point.x)
+        right = max(right, point.x)
+        top = min(top, point.y)
+        bottom = max(bottom, point.y)
+      }
+    }
+  }
+
+  Point { x: (left + right) / 2, y: (top + bottom) / 2 }
+}
