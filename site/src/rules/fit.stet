@@ -1,0 +1,99 @@
+// Shrinks a drawing until every pose of it is inside its own slice of its ring.
+import ./drawing { Drawing, Point, Stroke, center_of, pad_ring_height }
+import ./drift { Copies }
+import ./layout { Band }
+
+// A place on the disc, as seen with the slice at the top. `out` is measured up from the center of
+// the disc, and `across` is measured forward from the slice's center line.
+pub data Spot { across: Int, out: Int }
+
+// One copy's share of a ring.
+pub data RingSlice { band: Band, copies: Copies }
+
+// Whether the slice holds all the ink within `reach` of a spot. The space that this allows is
+// convex, so it also holds any line or fill between spots that pass.
+pub fn RingSlice.holds(self, spot: Spot, reach: Int) -> Bool {
+  side = spot.across.abs() + reach
+  bottom = spot.out - reach
+  top = spot.out + reach
+
+  // The slice's sides slope by tan(pi / copies), which is a little more than 3 / copies.
+  bottom >= @band.inner
+    and side * side + top * top <= @band.outer * @band.outer
+    and side * @copies <= 3 * bottom
+}
+
+// Micrometers on the disc for each unit of the pad.
+pub type Scale = Int where 1 <= it <= 200
+
+// The scale of a drawing that needs no shrinking.
+pub fn RingSlice.full_scale(self) -> Scale { @band.height() / pad_ring_height }
+
+// The pad's `center` goes to the middle of the slice. All of a ring's poses share one fitting, so
+// that an animal doesn't change size as it runs.
+pub data Fitting { slice: RingSlice, center: Point, scale: Scale }
+
+pub fn Fitting.place(self, point: Point) -> Spot {
+  Spot {
+    across: (point.x - @center.x) * @scale,
+    out: @slice.band.middle() - (point.y - @center.y) * @scale,
+  }
+}
+
+// How far a stroke's ink spreads to each side of its line.
+pub fn Fitting.reach(self, stroke: Stroke) -> Int { (stroke.width * @scale + 1) / 2 }
+
+pub fn Fitting.percent(self) -> Int { 100 * @scale / @slice.full_scale() }
+
+pub fn Fitting.holds(self, poses: [Drawing]) -> Bool {
+  poses.all(
+    pose => pose.all(stroke => stroke.points.all(p => @slice.holds(@place(p), @reach(stroke))))
+  )
+}
+
+pub fn fit(poses: [Drawing], slice: RingSlice) -> Fitting {
+  claim result.slice == slice and result.holds(poses)
+
+  // It's never enlarged, and it's only shrunk as far as it has to be.
+  claim result.scale <= slice.full_scale()
+  claim if result.scale < slice.full_scale() {
+    not Fitting { ..result, scale: result.scale + 1 }.holds(poses)
+  }
+
+  center = center_of(poses)
+  var fitting = Fitting { slice, center, scale: 1 }
+  var too_large: Int = slice.full_scale() + 1
+  proof smallest_scale_fits(fitting, poses)
+  while too_large - fitting.scale > 1 {
+    invariant fitting.slice == slice and fitting.center == center and fitting.holds(poses)
+    invariant fitting.scale < too_large <= slice.full_scale() + 1
+    invariant too_large > slice.full_scale()
+      or not Fitting { slice, center, scale: too_large }.holds(poses)
+
+    halfway = Fitting { slice, center, scale: (fitting.scale + too_large) / 2 }
+    if halfway.holds(poses) { fitting = halfway } else { too_large = halfway.scale }
+  }
+
+  fitting
+}
+
+proof fn smallest_scale_fits(fitting: Fitting, poses: [Drawing]) {
+  require fitting.scale == 1
+
+  claim fitting.holds(poses)
+
+  prove every stroke: Stroke {
+    every point: Point {
+      fitting.slice.holds(fitting.place(point), fitting.reach(stroke))
+    }
+  } by {
+    speck_fits(fitting.slice, fitting.place(point), fitting.reach(stroke))
+  }
+}
+
+proof fn speck_fits(slice: RingSlice, spot: Spot, reach: Int) {
+  require -2000 <= spot.across <= 2000, -2000 <= spot.out - slice.band.middle() <= 2000
+  require 0 <= reach <= 30
+
+  claim slice.holds(spot, reach)
+}
