@@ -3,16 +3,20 @@ import ./drawing { Drawing, Point, Stroke, center_of, pad_ring_height }
 import ./drift { Copies }
 import ./layout { Band }
 
+// A drawing that's being tried for size may be far off the disc, but never by a meter.
+pub type Length = Int where -1_000_000 <= it <= 1_000_000
+pub type Reach = Int where 0 <= it <= 1_000_000
+
 // A place on the disc, as seen with the slice at the top. `out` is measured up from the center of
 // the disc, and `across` is measured forward from the slice's center line.
-pub data Spot { across: Int, out: Int }
+pub data Spot { across: Length, out: Length }
 
 // One copy's share of a ring.
 pub data RingSlice { band: Band, copies: Copies }
 
 // Whether the slice holds all the ink within `reach` of a spot. The space that this allows is
 // convex, so it also holds any line or fill between spots that pass.
-pub fn RingSlice.holds(self, spot: Spot, reach: Int) -> Bool {
+pub fn RingSlice.holds(self, spot: Spot, reach: Reach) -> Bool {
   side = spot.across.abs() + reach
   bottom = spot.out - reach
   top = spot.out + reach
@@ -41,15 +45,15 @@ pub fn Fitting.place(self, point: Point) -> Spot {
 }
 
 // How far a stroke's ink spreads to each side of its line.
-pub fn Fitting.reach(self, stroke: Stroke) -> Int { (stroke.width * @scale + 1) / 2 }
+pub fn Fitting.reach(self, stroke: Stroke) -> Reach { (stroke.width * @scale + 1) / 2 }
 
 pub fn Fitting.percent(self) -> Int { 100 * @scale / @slice.full_scale() }
 
-pub fn Fitting.holds(self, poses: [Drawing]) -> Bool {
-  poses.all(
-    pose => pose.all(stroke => stroke.points.all(p => @slice.holds(@place(p), @reach(stroke))))
-  )
+pub fn Fitting.holds_pose(self, pose: [Stroke]) -> Bool {
+  pose.all(stroke => stroke.points.all(point => @slice.holds(@place(point), @reach(stroke))))
 }
+
+pub fn Fitting.holds(self, poses: [Drawing]) -> Bool { poses.all(pose => @holds_pose(pose)) }
 
 pub fn fit(poses: [Drawing], slice: RingSlice) -> Fitting {
   claim result.slice == slice and result.holds(poses)
@@ -91,9 +95,9 @@ proof fn smallest_scale_fits(fitting: Fitting, poses: [Drawing]) {
   }
 }
 
-proof fn speck_fits(slice: RingSlice, spot: Spot, reach: Int) {
+proof fn speck_fits(slice: RingSlice, spot: Spot, reach: Reach) {
   require -2000 <= spot.across <= 2000, -2000 <= spot.out - slice.band.middle() <= 2000
-  require 0 <= reach <= 30
+  require reach <= 30
 
   claim slice.holds(spot, reach)
 }

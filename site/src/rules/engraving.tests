@@ -1,0 +1,55 @@
+import math { pi }
+import ./disc { Animal, Ring, Tint }
+import ./drift { Drift, Slots }
+import ./layout { RingCount }
+import ./motion { Motion }
+import ./sketches { line }
+
+fn disc_of(animal: Animal, rings: RingCount, slots: Slots, drift: Drift) -> Disc {
+  var disc = Disc(slots, Ring { tint: :cream, animal, drift })
+  for tint in Tint.all[1..rings] { disc.add(Ring { tint, animal, drift }) }
+  disc
+}
+
+// This measures with real trigonometry, and shares nothing with `RingSlice.holds`.
+fn expect_clear(disc: Disc) {
+  for index in 0..disc.rings.size {
+    space = band(disc.rings.size, index)
+    figures = engrave(disc, index)
+    for mark in figures.flat_map(figure => figure.marks) {
+      for spot in mark.spots {
+        (x, y, reach) = (F64(spot.across), F64(spot.out), F64(mark.reach))
+        radius = x.hypot(y)
+        expect F64(space.inner) <= radius - reach and radius + reach <= F64(space.outer) <= 77_000.0
+        expect x.abs().atan2(y) + (reach / radius).asin() < pi / F64(figures.size)
+      }
+    }
+  }
+}
+
+test "no copy touches a slot, another ring or its neighbor" (
+  animal: Animal,
+  rings: RingCount,
+  slots: Slots,
+  drift: Drift,
+) {
+  expect_clear(disc_of(animal, rings, slots, drift))
+}
+
+test "nor does a frame round the whole pad, in the widest pen and the wildest motion" {
+  frame = line([(-300, -200), (300, -200), (300, 200), (-300, 200)], width: 60)
+  motion = Motion { bob: 100, lean: 100, stretch: 100, stride: 100 }
+  expect_clear(
+    disc_of(Animal { drawing: [frame], motion }, each(1, 2, 3, 4), each(8, 16), each(-90, 90))
+  )
+}
+
+test "each copy is the next pose of the drawing" {
+  animal = Animal { drawing: [line([(0, 0)], ink: :leaf)], motion: Motion { bob: 50 } }
+  figures = engrave(disc_of(animal, 4, 8, 0), 0)
+
+  // The ring's middle is 68 mm out, and its scale is 50.
+  expect figures.map(figure => figure.marks[0].spots[0].out - 68_000)
+    == [0, 1050, 1500, 1050, 0, -1050, -1500, -1050]
+  expect figures[0].marks[0] is Mark { ink: :leaf, reach: 250, is_filled: false, .. }
+}
