@@ -1,7 +1,18 @@
 // Helps page tests to read a canvas that the disc fills.
-import test_tabs { BrowserTab, role }
+import test_tabs { BrowserTab, TestColor, open_blank_tab, role, wait }
+import ./rules/disc { Tint }
+import ./rules/drawing { Ink }
 
 pub const mirror = role(:img, "The disc in the mirror")
+
+// Opens the page with the disc held at its first flash.
+pub fn open_still() -> BrowserTab {
+  tab = open_blank_tab()
+  tab.set_reduced_motion(true)
+  tab.visit("/")
+  wait(50ms)
+  tab
+}
 
 // The pixel that's this far from the center of the disc, and this far clockwise from the top.
 pub fn pixel(tab: BrowserTab, target: Str, millimeters: F64, degrees: F64) -> (F64, F64) {
@@ -15,10 +26,19 @@ pub fn color_on_disc(tab: BrowserTab, target: Str, millimeters: F64, degrees: F6
   color(tab, target, x, y)
 }
 
-// A color such as "#c9302c", or "clear" where nothing is painted.
+// The name of the ink or the tint at a pixel, or "clear" where nothing is painted. It's the nearest
+// one, since a thin line is blended a little with what's beside it.
 pub fn color(tab: BrowserTab, target: Str, x: F64, y: F64) -> Text {
   found = tab.color_at(target, x, y)
-  if found.a == 0 { "clear" } else { "#{found.r.hex(2)}{found.g.hex(2)}{found.b.hex(2)}" }
+  if found.a == 0 { return "clear" }
+  paints = Ink.all.map(ink => (ink.name, ink.color)) + Tint.all.map(tint => (tint.name, tint.color))
+  nearest = paints.min_by(paint => difference(found, paint.1)) else panic("there are no paints")
+  nearest.0
+}
+
+fn difference(found: TestColor, hex: Str) -> Int {
+  rgb = hex[1..].parse_digits(16) else panic("that isn't a color")
+  (found.r - (rgb >> 16)).abs() + (found.g - (rgb >> 8) % 256).abs() + (found.b - rgb % 256).abs()
 }
 
 // The angles at which patches of a color begin, going once round a circle.
@@ -28,4 +48,12 @@ pub fn patches(tab: BrowserTab, target: Str, millimeters: F64, wanted: Str) -> L
   List
     .filled_by(360, angle => angle)
     .filter(angle => found[angle] and not found[(angle + 359) % 360])
+}
+
+// Whether the outermost ring has a pole at each of `count` even steps from the angle `first`.
+pub fn has_poles(tab: BrowserTab, target: Str, count: Int, first: F64 = 0.0) -> Bool {
+  count.all_below(i => {
+    degrees = first + 360.0 * F64(i) / F64(count)
+    color_on_disc(tab, target, 75.5, degrees) == "gold"
+  })
 }

@@ -10,4 +10,4 @@
   box-shadow: 0 1rem 3rem #0009, 0 0 7rem #eab2381f;
 }
 
-canvas { display: block; width: 100%; aspect-ratio: 1; }
+.glass { display: block; width: 100%; aspect-ratio: 1; }

@@ -26,16 +26,18 @@ pub fn paint(pen: CanvasRenderingContext2D, shape: Shape) {
   }
 }
 
-// How many of the screen's pixels there are across a canvas.
+// How many of the screen's pixels there are across a canvas, up to what a phone can paint.
 pub fn sharp_width(canvas: HTMLCanvasElement) -> Int {
-  (F64(canvas.client_width) * window.device_pixel_ratio).round().to_int_clamped(1, 4096)
+  (F64(canvas.client_width) * window.device_pixel_ratio).round().to_int_clamped(1, 2700)
 }
 
 // Wipes a canvas, and gives it this many pixels. The pen then has its origin in the middle, and
 // `span` of its units across the width.
 pub fn start(pen: CanvasRenderingContext2D, width: Int, height: Int, span: Int) {
-  pen.canvas.width = width
-  pen.canvas.height = height
+  if pen.canvas.width != width { pen.canvas.width = width }
+  if pen.canvas.height != height { pen.canvas.height = height }
+  pen.reset_transform()
+  pen.clear_rect(0, 0, width, height)
   scale = F64(width) / F64(span)
   pen.set_transform(scale, 0, 0, scale, F64(width) / 2.0, F64(height) / 2.0)
 
