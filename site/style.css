@@ -6,3 +6,16 @@
   --font-heading: "Iowan Old Style", "Palatino Linotype", Palatino, Georgia, "Liberation Serif", serif;
   --brass: #e9c372;
 }
+
+.panel {
+  display: grid;
+  grid-template-columns: minmax(0, 1fr);
+  gap: 0.5rem;
+  padding: 0.6rem 0.9rem 0.75rem;
+  border: 1px solid #e9c37226;
+  border-radius: 0.8rem;
+  background: #221816;
+}
+
+.panel > header { display: flex; align-items: center; gap: 0.5rem; }
+.panel h2 { margin-inline-end: auto; font-size: 1.25rem; letter-spacing: 0; white-space: nowrap; }

@@ -1,5 +1,5 @@
 // Helps page tests to read a canvas that the disc fills.
-import test_tabs { BrowserTab, TestColor, open_blank_tab, role, wait }
+import test_tabs { BrowserTab, TestColor, css, open_blank_tab, role, wait }
 import ./rules/disc { Tint }
 import ./rules/drawing { Ink }
 
@@ -57,3 +57,12 @@ pub fn has_poles(tab: BrowserTab, target: Str, count: Int, first: F64 = 0.0) -> 
     color_on_disc(tab, target, 75.5, degrees) == "gold"
   })
 }
+
+// Drags a slider to a value, and lets go of it.
+pub fn slide(tab: BrowserTab, slider: Str, to: Int) {
+  tab.type(slider, "{to}")
+  tab.press("tab")
+}
+
+// The number of copies that's lit in each lane.
+pub fn copies(tab: BrowserTab) -> List<Text> { tab.texts(css(".notches .chosen")) }

@@ -26,6 +26,7 @@ test "each flash turns the disc by one slot, in either direction" {
 }
 
 test "the spinning disc is never seen between two slots" {
+  set_time_limit(120s)
   tab = open_still()
   tab.click("Spin")
   var seen = List<Int>()

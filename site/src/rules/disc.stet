@@ -6,11 +6,11 @@ import ./layout { max_rings }
 import ./motion { Motion }
 
 // The color of a ring's paper. No two rings share one, so it also identifies a ring as it's moved.
-pub table Tint | color: Literal {
-  cream        | "#f8ecd0"
-  sky          | "#c5e0e2"
-  rose         | "#f6d5c8"
-  mint         | "#d6e6c3"
+pub table Tint | label: Str | color: Literal {
+  cream        | "Cream"    | "#f8ecd0"
+  sky          | "Sky"      | "#c5e0e2"
+  rose         | "Rose"     | "#f6d5c8"
+  mint         | "Mint"     | "#d6e6c3"
 }
 
 pub Tint is Json
@@ -40,3 +40,32 @@ pub fn Disc.add(edit self, take ring: Ring) {
 pub fn Disc.position(self, tint: Tint) -> Int? { @rings.find_where(ring => ring.tint == tint) }
 
 pub fn Disc.copies(self, ring: Ring) -> Copies { closest_copies(@slots, ring.drift) }
+
+pub fn Disc.ring(self, tint: Tint) -> read Ring? { @rings.first_where(ring => ring.tint == tint) }
+
+// One step of the maker's work, which Undo takes back whole.
+pub type Change = slots(Slots) | ring(Tint, RingChange)
+
+pub type RingChange = drift(Drift)
+
+// A change to a ring that has gone does nothing, since another tab may have removed it.
+pub fn Disc.apply(edit self, change: Change) {
+  // Work on one ring never disturbs another.
+  claim if change is :ring(tint, _) {
+    @rings.size == old @rings.size
+      and every i, ring in old @rings { ring.tint == tint or @rings[i] == ring }
+  }
+
+  match change {
+    :slots(slots) => @slots = slots
+    :ring(tint, ring_change) => if @position(tint) is some(i) { @rings[i].apply(ring_change) }
+  }
+}
+
+fn Ring.apply(edit self, change: RingChange) {
+  claim @tint == old @tint
+
+  match change {
+    :drift(drift) => @drift = drift
+  }
+}
