@@ -11,7 +11,14 @@ h1 { color: var(--brass); font-size: 1.9rem; font-style: italic; font-weight: 60
 
 main { display: grid; grid-template-columns: minmax(0, 4fr) minmax(29rem, 3fr); gap: 2rem; align-items: start; }
 .stage { display: grid; gap: 1rem; position: sticky; top: 1rem; }
+.caption { position: absolute; width: 8.5rem; font-size: 0.8rem; line-height: 1.3; pointer-events: none; }
+.caption strong { display: block; color: var(--foreground); font: 600 1.25rem var(--font-heading); }
 .bench { display: grid; grid-template-columns: minmax(0, 1fr); gap: 0.6rem; }
+
+/* A small mirror has no corner to spare for its caption. */
+@media (max-width: 75rem), (max-height: 36rem) {
+  .caption { position: static; width: auto; text-align: center; }
+}
 
 @media (max-width: 56rem) {
   .workshop { padding-inline: 0.75rem; }

@@ -15,6 +15,9 @@ view Page() {
     </header>
     <main>
       <section class="stage" aria-label="Preview">
+        <p class="caption muted">
+          <strong>"In the mirror"</strong>"Drag an animal round its ring to set its pace."
+        </p>
         <Mirror/>
         <SpinControls/>
       </section>

@@ -1,15 +1,53 @@
 // The preview: the disc as it's seen through its own slots, in a mirror.
 import browser
+import ./dial { Dial }
 import ./picture/canvas
 import ./picture/face { face }
 import ./rules/angles { radians }
 import ./rules/layout { disc_radius }
+import ./rules/push { Push }
 import ./spin
 import ./studio
 
 const diameter = 2 * disc_radius
 
 pub view Mirror() {
+  var push: Push? = none
+
+  fn take_hold(event: PointerEvent) {
+    (x, y) = on_face(event)
+    found = Push.begin(studio.disc, x, y) else return
+    if studio.begin(:mirror, event) { @push = found }
+  }
+
+  fn drag(event: PointerEvent) {
+    if not studio.is_held(:mirror, event) { return }
+    var moved = @push else return
+    (x, y) = on_face(event)
+    moved.follow(x, y)
+    studio.sketch(:ring(moved.tint, :drift(moved.drift())))
+    @push = moved
+  }
+
+  <div class="mirror">
+    <div
+      class="disc"
+      on.pointerdown={take_hold(event)}
+      on.pointermove={drag(event)}
+      on.pointerup={if studio.is_held(:mirror, event) { studio.finish() }}
+      on.pointercancel={if studio.is_held(:mirror, event) { studio.cancel() }}
+    >
+      <Flashes/>
+      if studio.held_surface == :mirror and @push is some(push) { <Dial push={push}/> }
+    </div>
+  </div>
+}
+
+fn on_face(event: PointerEvent) -> (F64, F64) {
+  ((event.x / event.width - 0.5) * F64(diameter), (event.y / event.height - 0.5) * F64(diameter))
+}
+
+view Flashes() {
   var glass: CanvasRenderingContext2D? = none
   var width = 1
 
@@ -45,13 +83,11 @@ pub view Mirror() {
     pen.draw_image(painted.canvas, -disc_radius, -disc_radius, diameter, diameter)
   }
 
-  <div class="mirror">
-    <canvas hidden on.mount={@card = element.get_context("2d")}></canvas>
-    <canvas
-      class="glass"
-      role="img"
-      aria-label="The disc in the mirror"
-      on.mount={watch(element)}
-    ></canvas>
-  </div>
+  <canvas hidden on.mount={@card = element.get_context("2d")}></canvas>
+  <canvas
+    class="glass"
+    role="img"
+    aria-label="The disc in the mirror"
+    on.mount={watch(element)}
+  ></canvas>
 }

@@ -4,12 +4,18 @@ import extra/undo
 import ./animals/stable
 import ./rules/disc { Change, Disc }
 
+pub type Surface = mirror
+
 live saved = storage.slot("disc", stable.first_disc(), on.outside_change: forget_history())
 var history = undo.History<Disc>.new(max_steps: 200)
 
 // What a gesture has done so far. It shows at once, and becomes one step when the gesture ends.
 var pending: Change? = none
 
+// The pointer that's making the gesture, and what it's on. There's only ever one.
+var grip: (Surface, Int)? = none
+
+pub live held_surface = @grip.map(held => held.0)
 pub live disc = changed(@saved.value, @pending)
 pub live can_undo = @history.can_undo()
 pub live can_redo = @history.can_redo()
@@ -31,13 +37,42 @@ pub fn apply(change: Change) {
 }
 
 // Shows what a slider or a field would do, while it's still being set.
-pub fn try_out(take change: Change) { @pending = change }
+pub fn try_out(take change: Change) {
+  if @grip is not none { finish() }
+  @pending = change
+}
+
+// Starts a pointer's gesture. Returns false for a second finger, or any button but the main one.
+pub fn begin(surface: Surface, event: PointerEvent) -> Bool {
+  if event.button != 0 or (@grip is some((_, id)) and id != event.id) { return false }
+  finish()
+  @grip = (surface, event.id)
+  true
+}
+
+// This turns false as soon as anything else, such as Undo, has ended the gesture.
+pub fn is_held(surface: Surface, event: PointerEvent) -> Bool { @grip == some((surface, event.id)) }
+
+// Shows all that the pointer's gesture has done so far.
+pub fn sketch(take change: Change) { @pending = change }
 
 pub fn finish() {
+  @grip = none
   if @pending.take() is some(change) { save(change) }
 }
 
-pub fn cancel() { @pending = none }
+pub fn cancel() {
+  @grip = none
+  @pending = none
+}
+
+// A button that's let go in another window is never reported.
+task finish_on_leaving {
+  loop {
+    await Window.wait_for(["blur", "pagehide"])
+    finish()
+  }
+}
 
 fn save(change: Change) {
   before = @saved.change(it => replace(edit it, changed(it, change)))

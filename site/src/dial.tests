@@ -1,0 +1,61 @@
+import test_tabs { BrowserTab, css }
+import ./looking { copies, has_poles, mirror, open_still, pixel }
+
+with test_tabs
+
+fn point(tab: BrowserTab, millimeters: F64, degrees: F64) {
+  (x, y) = pixel(tab, mirror, millimeters, degrees)
+  tab.point_at(mirror, x, y)
+}
+
+fn drag(tab: BrowserTab, millimeters: F64, angles: [F64]) {
+  point(tab, millimeters, angles[0])
+  tab.pointer_down()
+  for degrees in angles[1..] { point(tab, millimeters, degrees) }
+  tab.pointer_up()
+}
+
+test "a dragged ring changes as it goes, and the whole drag is one step" {
+  tab = open_still()
+  point(tab, 66.0, 0.0)
+  tab.pointer_down()
+  point(tab, 66.0, 22.0)
+  expect tab.texts(css(".stop.chosen")) == ["14"] and has_poles(tab, mirror, 14)
+  point(tab, 66.0, 44.0)
+  tab.pointer_up()
+  expect tab.value("Drift of Horse") == "72" and copies(tab) == ["15", "11", "12"]
+  expect tab.count(css(".stop")) == 0
+  tab.click("Undo")
+  expect copies(tab) == ["13", "11", "12"] and tab.is_disabled("Undo")
+}
+
+test "a drag can cross the bottom of the disc, and stops at the limit however far it goes" {
+  tab = open_still()
+  drag(tab, 45.0, [160.0, 200.0, 220.0])
+  expect tab.value("Drift of Ostrich") == "27"
+  drag(tab, 28.0, [0.0, -100.0, -200.0, -300.0])
+  expect tab.value("Drift of Tortoise") == "-90"
+}
+
+test "a shaky tap changes nothing, and nor does a drag on the rim or the hub" {
+  tab = open_still()
+  drag(tab, 66.0, [0.0, 1.2])
+  drag(tab, 85.0, [10.0, 60.0])
+  drag(tab, 10.0, [10.0, 60.0])
+  expect tab.is_disabled("Undo")
+}
+
+test "a second finger is ignored, and an interrupted touch is taken back" {
+  tab = open_still()
+  (start, end) = (pixel(tab, mirror, 66.0, 0.0), pixel(tab, mirror, 66.0, 44.0))
+  other = pixel(tab, mirror, 45.0, 0.0)
+  tab.finger_down(mirror, start.0, start.1)
+  tab.finger_down(mirror, other.0, other.1, finger: 2)
+  tab.finger_move(mirror, end.0, end.1, finger: 2)
+  tab.finger_up(finger: 2)
+  expect copies(tab) == ["13", "11", "12"]
+  tab.finger_move(mirror, end.0, end.1)
+  expect copies(tab) == ["15", "11", "12"]
+  tab.cancel_touch()
+  expect copies(tab) == ["13", "11", "12"] and tab.is_disabled("Undo")
+}
