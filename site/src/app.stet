@@ -1,6 +1,7 @@
 // A workshop for a phenakistiscope: a slotted disc whose drawings move when it's spun at a mirror.
 import icons { Icon }
 import widgets/tooltips
+import ./easel { Easel }
 import ./mirror { Mirror }
 import ./race { Race }
 import ./spin { SpinControls }
@@ -21,7 +22,7 @@ view Page() {
         <Mirror/>
         <SpinControls/>
       </section>
-      <div class="bench"><Race/></div>
+      <div class="bench"><Easel/><Race/></div>
     </main>
     <tooltips.Tooltips/>
   </div>

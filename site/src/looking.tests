@@ -1,9 +1,10 @@
-// Helps page tests to read a canvas that the disc fills.
+// Helps page tests to work the controls and read the canvases.
 import test_tabs { BrowserTab, TestColor, css, open_blank_tab, role, wait }
 import ./rules/disc { Tint }
 import ./rules/drawing { Ink }
 
 pub const mirror = role(:img, "The disc in the mirror")
+pub const pad = role(:img, "The slice to draw on")
 
 // Opens the page with the disc held at its first flash.
 pub fn open_still() -> BrowserTab {
@@ -27,13 +28,14 @@ pub fn color_on_disc(tab: BrowserTab, target: Str, millimeters: F64, degrees: F6
 }
 
 // The name of the ink or the tint at a pixel, or "clear" where nothing is painted. It's the nearest
-// one, since a thin line is blended a little with what's beside it.
+// one, since a thin line is blended a little with what's beside it. An edge that's
+// near to none of them is "mixed".
 pub fn color(tab: BrowserTab, target: Str, x: F64, y: F64) -> Text {
   found = tab.color_at(target, x, y)
   if found.a == 0 { return "clear" }
   paints = Ink.all.map(ink => (ink.name, ink.color)) + Tint.all.map(tint => (tint.name, tint.color))
   nearest = paints.min_by(paint => difference(found, paint.1)) else panic("there are no paints")
-  nearest.0
+  if difference(found, nearest.1) < 70 { nearest.0 } else { "mixed" }
 }
 
 fn difference(found: TestColor, hex: Str) -> Int {
@@ -66,3 +68,26 @@ pub fn slide(tab: BrowserTab, slider: Str, to: Int) {
 
 // The number of copies that's lit in each lane.
 pub fn copies(tab: BrowserTab) -> List<Text> { tab.texts(css(".notches .chosen")) }
+
+// The pixel for a point in the pad's own coordinates.
+pub fn pad_pixel(tab: BrowserTab, x: Int, y: Int) -> (F64, F64) {
+  scale = tab.bounding_box(pad).width / 600.0
+  (F64(x + 300) * scale, F64(y + 200) * scale)
+}
+
+pub fn color_on_pad(tab: BrowserTab, x: Int, y: Int) -> Text {
+  at = pad_pixel(tab, x, y)
+  color(tab, pad, at.0, at.1)
+}
+
+pub fn point_on_pad(tab: BrowserTab, x: Int, y: Int) {
+  at = pad_pixel(tab, x, y)
+  tab.point_at(pad, at.0, at.1)
+}
+
+pub fn draw(tab: BrowserTab, points: [(Int, Int)]) {
+  point_on_pad(tab, points[0].0, points[0].1)
+  tab.pointer_down()
+  for (x, y) in points[1..] { point_on_pad(tab, x, y) }
+  tab.pointer_up()
+}

@@ -17,7 +17,9 @@ pub view Mirror() {
   fn take_hold(event: PointerEvent) {
     (x, y) = on_face(event)
     found = Push.begin(studio.disc, x, y) else return
-    if studio.begin(:mirror, event) { @push = found }
+    if not studio.begin(:mirror, event) { return }
+    studio.select(found.tint)
+    @push = found
   }
 
   fn drag(event: PointerEvent) {

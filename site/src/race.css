@@ -3,20 +3,25 @@
 
 .lane {
   --thumb: 1rem;
-  display: grid;
+  display: flex;
   flex: 1;
-  grid-template-columns: 4rem minmax(0, 1fr) auto;
+  flex-wrap: wrap;
   align-items: center;
-  column-gap: 0.6rem;
+  column-gap: 0.4rem;
   min-width: 0;
+  padding: 0.2rem;
+  border-radius: var(--radius);
 }
 
-.portrait { display: grid; grid-row: 1 / 3; padding: 0.2rem; border-radius: var(--radius); }
+.selected { background: #e9c3721c; box-shadow: inset 0 0 0 1px #e9c37259; }
 
-.lane p { display: flex; align-items: baseline; justify-content: space-between; gap: 0.5rem; line-height: 1.2; white-space: nowrap; }
-.lane strong { overflow: hidden; text-overflow: ellipsis; }
+.runner { display: grid; grid-template-columns: 3.3rem minmax(0, 1fr); gap: 0 0.5rem; width: 12.6rem; line-height: 1.2; white-space: nowrap; }
+.runner small { font-size: 0.73rem; }
+.portrait { display: grid; grid-row: 1 / 3; padding: 0.1rem; border-radius: 0.3rem; }
+.title { display: flex; align-items: baseline; gap: 0.35rem; }
+.title strong { overflow: hidden; text-overflow: ellipsis; }
 
-.track { grid-column: 2; }
+.track { flex: 1 1 11rem; }
 
 /* The track has no filled side, since a drift is measured from its middle. */
 .track input {
@@ -30,7 +35,9 @@
   cursor: ew-resize;
 }
 
-.track input::-webkit-slider-thumb { appearance: none; width: var(--thumb); height: var(--thumb); border-radius: 50%; background: var(--brass); }
+.track input::-webkit-slider-runnable-track { height: var(--thumb); background: none; }
+.track input::-moz-range-track, .track input::-moz-range-progress { background: none; }
+.track input::-webkit-slider-thumb { margin: 0; border-image: none; box-shadow: none; clip-path: none; appearance: none; width: var(--thumb); height: var(--thumb); border-radius: 50%; background: var(--brass); }
 .track input::-moz-range-thumb { width: var(--thumb); height: var(--thumb); border: 0; border-radius: 50%; background: var(--brass); }
 
 .notches { position: relative; height: 0.8rem; margin-inline: calc(var(--thumb) / 2); color: var(--muted-foreground); font-size: 0.68rem; line-height: 0.8rem; }

@@ -23,16 +23,24 @@ pub view Race() {
 
 view Lane(ring: Ring) {
   live name = commentary.name(ring)
+  live is_selected = studio.selected.tint == ring.tint
 
-  <div class="lane">
-    <div class="portrait" style.background-color={ring.tint.color}>
-      <Portrait drawing={ring.animal.drawing}/>
-    </div>
-    <p>
-      <strong>{@name}</strong> <small class="pace muted">
-        {commentary.pace(studio.disc, ring)}
-      </small>
-    </p>
+  <div class="lane" class.selected={@is_selected}>
+    <button
+      class="plain runner"
+      aria-label="Edit {@name}"
+      aria-pressed={@is_selected}
+      on.click={studio.select(ring.tint)}
+    >
+      <span class="portrait" style.background-color={ring.tint.color}>
+        <Portrait drawing={ring.animal.drawing}/>
+      </span>
+      <span class="title">
+        <strong>{@name}</strong>
+        <small class="count muted">"{studio.disc.copies(ring)} copies"</small>
+      </span>
+      <small class="pace muted">{commentary.pace(studio.disc, ring)}</small>
+    </button>
     <div class="track">
       <input
         type="range"

@@ -6,11 +6,9 @@ with test_tabs
 test "each lane says how its ring will move" {
   tab = open_still()
   expect tab.texts(css(".lane strong")) == ["Horse", "Ostrich", "Tortoise"]
-  expect tab.texts(css(".pace")) == [
-    "13 copies · creeps forward 28° a turn",
-    "11 copies · drifts back 33° a turn",
-    "12 copies · runs on the spot",
-  ]
+  expect tab.texts(css(".count")) == ["13 copies", "11 copies", "12 copies"]
+  expect tab.texts(css(".pace"))
+    == ["creeps forward 28° a turn", "drifts back 33° a turn", "runs on the spot"]
 
   // The horse gains 1/13 + 1/11 of a lap in each turn.
   expect tab.is_visible("Horse laps Ostrich every 6.0 turns of the disc.")
@@ -19,7 +17,7 @@ test "each lane says how its ring will move" {
 test "sliding a lane puts the nearest number of copies on the disc" {
   tab = open_still()
   slide(tab, "Drift of Horse", 65)
-  expect tab.texts(css(".pace"))[0] == "15 copies · races ahead 72° a turn"
+  expect tab.texts(css(".pace"))[0] == "races ahead 72° a turn" and tab.is_visible("15 copies")
   expect copies(tab) == ["15", "11", "12"] and has_poles(tab, mirror, 15)
 }
 

@@ -2,9 +2,9 @@
 import storage
 import extra/undo
 import ./animals/stable
-import ./rules/disc { Change, Disc }
+import ./rules/disc { Change, Disc, Tint }
 
-pub type Surface = mirror
+pub type Surface = mirror | pad
 
 live saved = storage.slot("disc", stable.first_disc(), on.outside_change: forget_history())
 var history = undo.History<Disc>.new(max_steps: 200)
@@ -15,10 +15,21 @@ var pending: Change? = none
 // The pointer that's making the gesture, and what it's on. There's only ever one.
 var grip: (Surface, Int)? = none
 
+var selected_tint: Tint? = none
+
 pub live held_surface = @grip.map(held => held.0)
 pub live disc = changed(@saved.value, @pending)
 pub live can_undo = @history.can_undo()
 pub live can_redo = @history.can_redo()
+
+// The outermost ring stands in until one is selected, or if the selected one has gone.
+pub live selected_index = @disc.rings.find_where(ring => ring.tint == @selected_tint) else 0
+pub live selected = @disc.rings[@selected_index]
+
+pub fn select(tint: Tint) {
+  if @held_surface == :pad { finish() }
+  @selected_tint = tint
+}
 
 fn changed(take before: Disc, change: Change?) -> Disc {
   if change is some(made) { before.apply(made) }

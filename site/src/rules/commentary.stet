@@ -1,17 +1,23 @@
 // Puts the race into words.
 import ./disc { Disc, Ring }
 import ./drift { drift_of }
+import ./engraving { percent_size }
 
 // An animal that has no name goes by its ring's color.
 pub fn name(ring: Ring) -> Text {
   if ring.animal.name.is_blank() { "{ring.tint.label} ring" } else { ring.animal.name.trim() }
 }
 
+pub fn fit_note(disc: Disc, index: Int) -> Text {
+  percent = percent_size(disc, index)
+  if percent < 100 { "Shrunk to {percent}% to fit" } else { "Fits as drawn" }
+}
+
 pub fn pace(disc: Disc, ring: Ring) -> Text {
   copies = disc.copies(ring)
-  if copies == disc.slots { return "{copies} copies · runs on the spot" }
+  if copies == disc.slots { return "runs on the spot" }
   degrees = drift_of(disc.slots, copies).abs().to_fixed(0)
-  "{copies} copies · {gait(copies - disc.slots)} {degrees}° a turn"
+  "{gait(copies - disc.slots)} {degrees}° a turn"
 }
 
 fn gait(extra_copies: Int) -> Str {

@@ -1,6 +1,6 @@
 // The maker's design, which is all that gets saved.
 import json { Json }
-import ./drawing { Drawing }
+import ./drawing { Drawing, Stroke }
 import ./drift { Copies, Drift, Slots, closest_copies }
 import ./layout { max_rings }
 import ./motion { Motion }
@@ -46,7 +46,7 @@ pub fn Disc.ring(self, tint: Tint) -> read Ring? { @rings.first_where(ring => ri
 // One step of the maker's work, which Undo takes back whole.
 pub type Change = slots(Slots) | ring(Tint, RingChange)
 
-pub type RingChange = drift(Drift)
+pub type RingChange = drift(Drift) | add(Stroke)
 
 // A change to a ring that has gone does nothing, since another tab may have removed it.
 pub fn Disc.apply(edit self, change: Change) {
@@ -67,5 +67,6 @@ fn Ring.apply(edit self, change: RingChange) {
 
   match change {
     :drift(drift) => @drift = drift
+    :add(stroke) => @animal.drawing.push(stroke)
   }
 }

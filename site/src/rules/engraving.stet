@@ -39,6 +39,13 @@ pub fn engrave(disc: Disc, index: Int) -> List<Figure> {
   })
 }
 
+// The size at which `engrave` draws a ring's animal, as a percentage of its size on the pad.
+pub fn percent_size(disc: Disc, index: Int) -> Int {
+  animal = disc.rings[index].animal
+  slice = ring_slice(disc, index)
+  fit(poses(animal.drawing, animal.motion, slice.copies), slice).percent()
+}
+
 fn marks_of(pose: [Stroke], fitting: Fitting) -> List<Mark> {
   proved require fitting.holds_pose(pose)
 

@@ -1,0 +1,11 @@
+.pad { position: relative; user-select: none; }
+canvas { display: block; width: 100%; aspect-ratio: 3 / 2; border-radius: var(--radius); cursor: crosshair; touch-action: none; }
+
+p {
+  position: absolute;
+  inset: 32% 0 auto;
+  color: #2b1d1a;
+  font: italic 1.15rem var(--font-heading);
+  text-align: center;
+  pointer-events: none;
+}

@@ -1,0 +1,73 @@
+import test_tabs { css }
+import ./looking {
+  color_on_disc, color_on_pad, draw, mirror, open_still, pad, pad_pixel, patches, pixel,
+  point_on_pad,
+}
+
+with test_tabs
+
+test "a line that's drawn on the slice appears on every copy, before the pen is lifted" {
+  set_time_limit(120s)
+  tab = open_still()
+  tab.click("Edit Ostrich")
+  expect patches(tab, mirror, 48.5, "leaf").is_empty()
+  tab.click("Leaf")
+  tab.click("Broad nib")
+  point_on_pad(tab, -220, -120)
+  tab.pointer_down()
+  point_on_pad(tab, -220, 40)
+  expect color_on_pad(tab, -208, -40) == "leaf" and color_on_pad(tab, -198, -40) == "cream"
+  expect patches(tab, mirror, 48.5, "leaf").size == 11
+}
+
+test "a shape is filled in, and a tap leaves a dot" {
+  tab = open_still()
+  draw(tab, [(220, 100)])
+  tab.click("Shape")
+  tab.click("Peacock")
+  draw(tab, [(-200, -160), (-80, -160), (-80, -100), (-200, -100)])
+  expect color_on_pad(tab, 220, 100) == "scarlet" and color_on_pad(tab, -140, -130) == "peacock"
+  tab.click("Undo")
+  expect color_on_pad(tab, 220, 100) == "scarlet" and color_on_pad(tab, -140, -130) == "sky"
+}
+
+test "a stroke that leaves the pad stays on its edge, and the disc's slots stay clear" {
+  tab = open_still()
+  before = tab.texts(css(".fit"))
+  tab.click("Leaf")
+  tab.click("Broad nib")
+  draw(tab, [(-250, -150), (-340, -260), (0, -260), (320, -260)])
+  expect color_on_pad(tab, 0, -190) == "leaf" and tab.texts(css(".fit")) != before
+  expect patches(tab, mirror, 78.0, "leaf").is_empty()
+  expect color_on_disc(tab, mirror, 80.0, 0.0) == "clear"
+}
+
+test "pressing a ring in the mirror puts its animal on the pad" {
+  tab = open_still()
+  (x, y) = pixel(tab, mirror, 28.0, 90.0)
+  tab.point_at(mirror, x, y)
+  tab.pointer_down()
+  tab.pointer_up()
+  expect tab.texts(css(".selected strong")) == ["Tortoise"] and color_on_pad(tab, 75, 90) == "leaf"
+}
+
+test "changing rings in the middle of a stroke leaves it on the ring where it began" {
+  tab = open_still()
+  point_on_pad(tab, 180, 80)
+  tab.pointer_down()
+  tab.press_in("Edit Ostrich", "enter")
+  point_on_pad(tab, 180, 120)
+  tab.pointer_up()
+  expect color_on_pad(tab, 180, 80) == "cream"
+  tab.click("Edit Horse")
+  expect color_on_pad(tab, 180, 80) == "scarlet" and color_on_pad(tab, 180, 120) == "sky"
+}
+
+test "an interrupted touch leaves no mark" {
+  tab = open_still()
+  (x, y) = pad_pixel(tab, 220, 100)
+  tab.finger_down(pad, x, y)
+  expect color_on_pad(tab, 220, 100) == "scarlet"
+  tab.cancel_touch()
+  expect color_on_pad(tab, 220, 100) == "sky" and tab.is_disabled("Undo")
+}
