@@ -27,7 +27,7 @@ pub view Pad() {
 
   fn press(event: PointerEvent) {
     if not studio.begin(:pad, event) { return }
-    @gesture = Gesture(toolbox.tool, toolbox.ink, toolbox.nib)
+    @gesture = Gesture(toolbox.tool, toolbox.ink, toolbox.nib, studio.selected.animal.drawing)
     follow(event)
   }
 

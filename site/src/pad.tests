@@ -71,3 +71,33 @@ test "an interrupted touch leaves no mark" {
   tab.cancel_touch()
   expect color_on_pad(tab, 220, 100) == "sky" and tab.is_disabled("Undo")
 }
+
+test "Paint recolors the piece that's pressed, and the eraser uncovers what's under it" {
+  tab = open_still()
+  tab.click("Paint")
+  tab.click("Leaf")
+  draw(tab, [(-20, -35)])
+  expect color_on_pad(tab, -20, -35) == "leaf" and color_on_pad(tab, -20, 5) == "peacock"
+  tab.click("Erase")
+  draw(tab, [(-20, -35)])
+  expect color_on_pad(tab, -20, -35) == "peacock" and color_on_pad(tab, -120, -10) == "ivory"
+}
+
+test "erasing nothing is no step, and choosing an ink puts the eraser down" {
+  tab = open_still()
+  tab.click("Erase")
+  draw(tab, [(220, 100), (220, 140)])
+  expect tab.is_disabled("Undo")
+  tab.click("Gold")
+  draw(tab, [(220, 100)])
+  expect color_on_pad(tab, 220, 100) == "gold"
+}
+
+test "Clear empties the slice, and Undo brings the animal back" {
+  tab = open_still()
+  tab.click("Clear")
+  expect color_on_pad(tab, -120, -10) == "sky" and tab.is_disabled("Clear")
+  expect tab.is_visible("Draw an animal here, facing right.")
+  tab.click("Undo")
+  expect color_on_pad(tab, -120, -10) == "ivory"
+}

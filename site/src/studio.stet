@@ -2,7 +2,7 @@
 import storage
 import extra/undo
 import ./animals/stable
-import ./rules/disc { Change, Disc, Tint }
+import ./rules/disc { Change, Disc, RingChange, Tint }
 
 pub type Surface = mirror | pad
 
@@ -46,6 +46,8 @@ pub fn apply(change: Change) {
   finish()
   save(change)
 }
+
+pub fn change_selected(change: RingChange) { apply(:ring(@selected.tint, change)) }
 
 // Shows what a slider or a field would do, while it's still being set.
 pub fn try_out(take change: Change) {

@@ -2,10 +2,16 @@
 import icons { Icon }
 import ./rules/drawing { Ink }
 import ./rules/tools { Nib, Tool }
+import ./studio
 
 pub var tool = Tool.pen
 pub var nib = Nib.medium
 pub var ink = Ink.scarlet
+
+fn dip(choice: Ink) {
+  @ink = choice
+  if @tool == :eraser { @tool = :pen }
+}
 
 pub view Tools() {
   <div class="tools" role="group" aria-label="Tools">
@@ -13,6 +19,20 @@ pub view Tools() {
     <ToolButton choice={:shape} label="Shape" tip="Draw round a piece, and it's filled in">
       <Icon name={icons.lasso}/>
     </ToolButton>
+    <ToolButton choice={:paint} label="Paint" tip="Press a piece to change its color">
+      <Icon name={icons.paint_bucket}/>
+    </ToolButton>
+    <ToolButton choice={:eraser} label="Erase" tip="Press a piece to remove it">
+      <Icon name={icons.eraser}/>
+    </ToolButton>
+    <button
+      class="plain tool"
+      disabled={studio.selected.animal.drawing.is_empty()}
+      on.click={studio.change_selected(:clear)}
+    >
+      <Icon name={icons.trash_2}/>
+      "Clear"
+    </button>
   </div>
 }
 
@@ -38,7 +58,7 @@ pub view Paints() {
           aria-label={choice.label}
           aria-pressed={@ink == choice}
           style.background-color={choice.color}
-          on.click={@ink = choice}
+          on.click={dip(choice)}
         ></button>
       }
     </div>

@@ -1,6 +1,6 @@
 // The maker's design, which is all that gets saved.
 import json { Json }
-import ./drawing { Drawing, Stroke }
+import ./drawing { Drawing, Ink, Stroke }
 import ./drift { Copies, Drift, Slots, closest_copies }
 import ./layout { max_rings }
 import ./motion { Motion }
@@ -46,7 +46,8 @@ pub fn Disc.ring(self, tint: Tint) -> read Ring? { @rings.first_where(ring => ri
 // One step of the maker's work, which Undo takes back whole.
 pub type Change = slots(Slots) | ring(Tint, RingChange)
 
-pub type RingChange = drift(Drift) | add(Stroke)
+// `paint` and `erase` name strokes by their positions in the drawing.
+pub type RingChange = drift(Drift) | add(Stroke) | paint(List<Int>, Ink) | erase(List<Int>) | clear
 
 // A change to a ring that has gone does nothing, since another tab may have removed it.
 pub fn Disc.apply(edit self, change: Change) {
@@ -68,5 +69,12 @@ fn Ring.apply(edit self, change: RingChange) {
   match change {
     :drift(drift) => @drift = drift
     :add(stroke) => @animal.drawing.push(stroke)
+    :paint(picked, ink) => for i in 0..@animal.drawing.size {
+      if picked.has(i) { @animal.drawing[i].ink = ink }
+    }
+    :erase(picked) => for i in reverse 0..@animal.drawing.size {
+      if picked.has(i) { _ = @animal.drawing.remove(i) }
+    }
+    :clear => @animal.drawing.clear()
   }
 }

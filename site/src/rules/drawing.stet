@@ -42,6 +42,10 @@ pub fn Point.nearest(x: F64, y: F64) -> Point {
 
 pub fn Point.distance(self, other: Point) -> F64 { F64(other.x - @x).hypot(F64(other.y - @y)) }
 
+pub fn Point.toward(self, other: Point, share: F64) -> Point {
+  Point.nearest(F64(@x) + share * F64(other.x - @x), F64(@y) + share * F64(other.y - @y))
+}
+
 // The middle of the box that holds all of these drawings, or of the pad if they're blank.
 pub fn center_of(drawings: [Drawing]) -> Point {
   var left: Coordinate = max_coordinate, right: Coordinate = -max_coordinate

@@ -1,8 +1,9 @@
 // What a tool does to a drawing as it's moved over the pad.
 import ./disc { RingChange }
-import ./drawing { Ink, PenWidth, Point, Stroke }
+import ./drawing { Drawing, Ink, PenWidth, Point, Stroke }
+import ./picking { pick }
 
-pub type Tool = pen | shape
+pub type Tool = pen | shape | paint | eraser
 
 pub table Nib | label: Str   | width: PenWidth {
   fine        | "Fine nib"   | 6
@@ -15,19 +16,42 @@ const outline_width = 5
 // Points any closer than this would only record the hand's trembling.
 const least_step = 5.0
 
-// One use of a tool, from the press to the release.
-pub type Gesture { tool: Tool, ink: Ink, nib: Nib, points: List<Point> = [] }
+// One use of a tool, from the press to the release. `picked` has positions in the drawing as it was
+// at the press, so a stroke that the eraser uncovers is safe until the next one.
+pub type Gesture {
+  tool: Tool,
+  ink: Ink,
+  nib: Nib,
+  drawing: Drawing,
+  points: List<Point> = [],
+  picked: List<Int> = [],
+}
 
-pub fn Gesture.new(tool: Tool, ink: Ink, nib: Nib) -> Gesture { Gesture { tool, ink, nib } }
+pub fn Gesture.new(tool: Tool, ink: Ink, nib: Nib, drawing: [Stroke]) -> Gesture {
+  Gesture { tool, ink, nib, drawing }
+}
 
 pub fn Gesture.move_to(edit self, point: Point) {
-  if @points.last() is some(last) and last.distance(point) < least_step { return }
+  last = @points.last() else point
+  if not @points.is_empty() and last.distance(point) < least_step { return }
+  if @tool is :paint | :eraser { @pick_along(last, point) }
   @points.push(point)
+}
+
+// A fast pointer is only reported here and there, so this fills in its path.
+fn Gesture.pick_along(edit self, from: Point, to: Point) {
+  steps = (from.distance(to) / least_step).to_int_clamped() + 1
+  for step in 1..=steps {
+    found = pick(@drawing, from.toward(to, F64(step) / F64(steps))) else continue
+    if not @picked.has(found) { @picked.push(found) }
+  }
 }
 
 pub fn Gesture.change(self) -> RingChange {
   match @tool {
     :pen => :add(Stroke { ink: @ink, width: @nib.width, is_filled: false, points: @points })
     :shape => :add(Stroke { ink: @ink, width: outline_width, is_filled: true, points: @points })
+    :paint => :paint(@picked, @ink)
+    :eraser => :erase(@picked)
   }
 }

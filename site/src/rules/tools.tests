@@ -1,0 +1,35 @@
+import ./sketches { line }
+
+const corners: List<(Int, Int)> = [(-100, -100), (100, -100), (100, 100), (-100, 100)]
+
+fn use(tool: Tool, drawing: [Stroke], path: [(Int, Int)]) -> RingChange {
+  var gesture = Gesture(tool, :gold, :fine, drawing)
+  for (x, y) in path { gesture.move_to(Point { x, y }) }
+  gesture.change()
+}
+
+test "a pen leaves out the hand's trembling" {
+  expect use(:pen, [], [(0, 0), (2, 2), (9, 0), (9, 1)])
+    == :add(line([(0, 0), (9, 0)], ink: :gold, width: 6))
+}
+
+test "a shape is picked anywhere inside it, whichever way round it was drawn" {
+  shape = Stroke { ..line(each(corners, corners.reversed())), is_filled: true }
+  expect pick([shape], Point { x: 0, y: 0 }) == 0
+  expect pick([shape], Point { x: -150, y: 0 }) is none
+}
+
+test "a line is only picked near its ink" {
+  expect pick([line(corners)], Point { x: 110, y: 0 }) == 0
+  expect pick([line(corners)], Point { x: each(111, 0, -100), y: 0 }) is none
+}
+
+test "rubbing at one place doesn't dig into the strokes underneath" {
+  pile = [line([(0, 0), (50, 0)]), line([(0, 0), (50, 0)])]
+  expect use(:eraser, pile, [(0, 0), (40, 0), (0, 0)]) == :erase([1])
+}
+
+test "a quick swipe catches the lines between the pointer's reports" {
+  fence = [line([(-30, -50), (-30, 50)]), line([(0, 90)]), line([(30, -50), (30, 50)], width: 2)]
+  expect use(:paint, fence, [(-200, 0), (200, 0)]) == :paint([0, 2], :gold)
+}
