@@ -1,6 +1,9 @@
 // The panel in which one ring's animal is made.
+import ./animals/stable
 import ./pad { Pad }
+import ./portrait { Portrait }
 import ./rules/commentary
+import ./rules/motion { Movement }
 import ./studio
 import ./toolbox { Paints, Tools }
 
@@ -9,11 +12,69 @@ pub view Easel() {
     <header>
       <h2>"One slice"</h2>
       <small class="fit muted">{commentary.fit_note(studio.disc, studio.selected_index)}</small>
+      <input
+        key={studio.selected.tint}
+        class="name"
+        aria-label="Name"
+        placeholder="Name it"
+        maxlength="24"
+        value={studio.selected.animal.name}
+        on.input={studio.try_out(:ring(studio.selected.tint, :name(value)))}
+        on.change={studio.finish()}
+      />
     </header>
     <div class="desk">
       <Tools/>
       <Pad/>
-      <div class="under"><Paints/></div>
+      <small class="muted">"Ink"</small>
+      <Paints/>
+      <small class="muted">"Motion"</small>
+      <Movements/>
+      <small class="muted">"Swap for"</small>
+      <Stable/>
     </div>
   </section>
+}
+
+view Movements() {
+  <div class="movements">
+    for movement in Movement.all {
+      <label>
+        {movement.label}
+        <input
+          type="range"
+          min="0"
+          max="100"
+          step="5"
+          value={studio.selected.animal.motion.amount(movement)}
+          on.input={studio.try_out(:ring(studio.selected.tint, :movement(movement, value)))}
+          on.change={studio.finish()}
+        />
+      </label>
+    }
+    <label>
+      "Pole"
+      <input
+        type="checkbox"
+        role="switch"
+        checked={studio.selected.has_pole}
+        on.change={studio.change_selected(:pole(checked))}
+      />
+    </label>
+  </div>
+}
+
+view Stable() {
+  <div class="stable" role="group" aria-label="Ready-carved animals">
+    for animal in stable.animals key animal.name {
+      <button
+        class="plain"
+        aria-label="Swap for {animal.name}"
+        data-tip={animal.name}
+        on.click={studio.change_selected(:animal(animal))}
+      >
+        <Portrait drawing={animal.drawing}/>
+      </button>
+    }
+  </div>
 }

@@ -2,7 +2,7 @@
 import storage
 import extra/undo
 import ./animals/stable
-import ./rules/disc { Change, Disc, RingChange, Tint }
+import ./rules/disc { Change, Disc, RingChange, Tint, set_same_thing }
 
 pub type Surface = mirror | pad
 
@@ -51,7 +51,10 @@ pub fn change_selected(change: RingChange) { apply(:ring(@selected.tint, change)
 
 // Shows what a slider or a field would do, while it's still being set.
 pub fn try_out(take change: Change) {
-  if @grip is not none { finish() }
+  if @grip is not none or (@pending is some(earlier) and not set_same_thing(earlier, change)) {
+    finish()
+  }
+
   @pending = change
 }
 

@@ -3,7 +3,7 @@ import json { Json }
 import ./drawing { Drawing, Ink, Stroke }
 import ./drift { Copies, Drift, Slots, closest_copies }
 import ./layout { max_rings }
-import ./motion { Motion }
+import ./motion { Motion, Movement, Percent }
 
 // The color of a ring's paper. No two rings share one, so it also identifies a ring as it's moved.
 pub table Tint | label: Str | color: Literal {
@@ -47,7 +47,24 @@ pub fn Disc.ring(self, tint: Tint) -> read Ring? { @rings.first_where(ring => ri
 pub type Change = slots(Slots) | ring(Tint, RingChange)
 
 // `paint` and `erase` name strokes by their positions in the drawing.
-pub type RingChange = drift(Drift) | add(Stroke) | paint(List<Int>, Ink) | erase(List<Int>) | clear
+pub type RingChange =
+  | drift(Drift)
+  | add(Stroke)
+  | paint(List<Int>, Ink)
+  | erase(List<Int>)
+  | clear
+  | movement(Movement, Percent)
+  | name(Text)
+  | pole(Bool)
+  | animal(Animal)
+
+// Whether two changes come from the same slider or field, so that the later replaces the earlier.
+pub table set_same_thing(earlier: Change, later: Change) -> Bool {
+  :ring(a, :drift(_))       | :ring(b, :drift(_))       => a == b
+  :ring(a, :name(_))        | :ring(b, :name(_))        => a == b
+  :ring(a, :movement(x, _)) | :ring(b, :movement(y, _)) => a == b and x == y
+  _                         | _                         => false
+}
 
 // A change to a ring that has gone does nothing, since another tab may have removed it.
 pub fn Disc.apply(edit self, change: Change) {
@@ -75,6 +92,10 @@ fn Ring.apply(edit self, change: RingChange) {
     :erase(picked) => for i in reverse 0..@animal.drawing.size {
       if picked.has(i) { _ = @animal.drawing.remove(i) }
     }
-    :clear => @animal.drawing.clear()
+    :clear => @animal = Animal { motion: @animal.motion }
+    :movement(movement, amount) => @animal.motion.amount(movement) = amount
+    :name(name) => @animal.name = name
+    :pole(has_pole) => @has_pole = has_pole
+    :animal(animal) => @animal = animal
   }
 }

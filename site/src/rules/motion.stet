@@ -24,6 +24,22 @@ pub data Motion is Json {
   stride: Percent = 0,
 }
 
+pub table Movement | label: Str {
+  bob              | "Bob"
+  lean             | "Lean"
+  stretch          | "Stretch"
+  stride           | "Stride"
+}
+
+pub fn Motion.amount(self, movement: Movement) -> edit Percent {
+  match movement {
+    :bob => @bob
+    :lean => @lean
+    :stretch => @stretch
+    :stride => @stride
+  }
+}
+
 // One pose for each copy. Together they make one whole cycle, so the last leads into the first.
 pub fn poses(drawing: [Stroke], motion: Motion, copies: Copies) -> List<Drawing> {
   claim result.size == copies
