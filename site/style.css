@@ -20,3 +20,5 @@
 .panel > header { display: flex; align-items: center; gap: 0.5rem; }
 .panel > *, header > * { margin-block: 0; }
 .panel h2 { margin-inline-end: auto; font: 600 1.25rem var(--font-heading); letter-spacing: 0; white-space: nowrap; }
+
+@page { size: portrait; margin: 12mm; }

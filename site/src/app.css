@@ -25,3 +25,8 @@ main { display: grid; grid-template-columns: minmax(0, 4fr) minmax(29rem, 3fr); 
   main { grid-template-columns: minmax(0, 1fr); gap: 1rem; }
   .stage { position: static; }
 }
+
+@media print {
+  .workshop { min-height: 0; padding: 0; background: none; }
+  header, main { display: none; }
+}

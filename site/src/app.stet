@@ -3,9 +3,12 @@ import icons { Icon }
 import widgets/tooltips
 import ./easel { Easel }
 import ./mirror { Mirror }
+import ./printing { PrintDialog, SpareSheet }
 import ./race { Race }
 import ./spin { SpinControls }
 import ./studio
+
+var is_printing = false
 
 view Page() {
   <div class="workshop dark">
@@ -24,6 +27,7 @@ view Page() {
       </section>
       <div class="bench"><Easel/><Race/></div>
     </main>
+    if @is_printing { <PrintDialog on.close={@is_printing = false}/> } else { <SpareSheet/> }
     <tooltips.Tooltips/>
   </div>
 }
@@ -47,6 +51,9 @@ view Toolbar() {
       on.click={studio.redo()}
     >
       <Icon name={icons.redo_2}/>
+    </button>
+    <button class="primary" on.click={@is_printing = true}>
+      <Icon name={icons.printer}/>"Print the disc"
     </button>
   </div>
 }

@@ -1,6 +1,9 @@
 .slots { display: flex; align-items: center; gap: 0.5rem; }
 .slots select { width: auto; min-height: 0; height: 1.9rem; padding-block: 0; }
 
+.lanes { display: grid; gap: 0.1rem; }
+.lanes > :global(li) { gap: 0; min-width: 0; margin: 0; padding: 0; border: 0; background: #221816; }
+
 .lane {
   --thumb: 1rem;
   display: flex;
@@ -45,3 +48,8 @@
 .notches .chosen { z-index: 1; background: var(--brass); color: #2b1d1a; font-weight: 700; }
 
 .outlook { color: var(--brass); font: italic 1.05rem var(--font-heading); text-align: center; overflow-wrap: anywhere; }
+
+@media (max-width: 34rem) {
+  .runner { flex: 1; }
+  .track { flex-basis: 100%; order: 1; margin-top: 0.3rem; }
+}

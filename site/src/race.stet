@@ -1,9 +1,22 @@
 // The race card, which has a lane for each ring.
+import icons { Icon }
+import extra/sortable { Sortable }
 import ./portrait { Portrait }
 import ./rules/commentary
-import ./rules/disc { Ring }
+import ./rules/disc { Ring, Tint }
 import ./rules/drift { max_drift, max_slots, min_slots, notches }
 import ./studio
+
+fn add_ring() {
+  ring = studio.disc.blank_ring() else return
+  studio.apply(:add(ring))
+  studio.select(ring.tint)
+}
+
+fn move_ring(tint: Tint, to: Int) {
+  studio.apply(:move(tint, to))
+  studio.select(tint)
+}
 
 pub view Race() {
   <section class="panel" aria-label="The race">
@@ -15,8 +28,21 @@ pub view Race() {
           for slots in min_slots..=max_slots { <option value={slots}>{slots}</option> }
         </select>
       </label>
+      <button class="small" disabled={studio.disc.blank_ring() is none} on.click={add_ring()}>
+        <Icon name={icons.plus}/>"Add a ring"
+      </button>
     </header>
-    for ring in studio.disc.rings { <Lane ring={ring}/> }
+    <Sortable
+      class="lanes"
+      items={studio.disc.rings}
+      id={ring => ring.tint}
+      name={ring => commentary.name(ring)}
+      label="Rings, from the rim inward"
+      by_handle_only
+      on.move={move_ring(value.id, value.to.index)}
+    >
+      view row(ring) { <Lane ring={ring}/> }
+    </Sortable>
     <p class="outlook" role="status">{commentary.outlook(studio.disc)}</p>
   </section>
 }
@@ -54,6 +80,15 @@ view Lane(ring: Ring) {
       />
       <Notches chosen={studio.disc.copies(ring)}/>
     </div>
+    <button
+      class="icon ghost small remove"
+      aria-label="Remove {@name}"
+      data-tip="Remove this ring"
+      disabled={studio.disc.rings.size == 1}
+      on.click={studio.apply(:remove(ring.tint))}
+    >
+      <Icon name={icons.x}/>
+    </button>
   </div>
 }
 

@@ -1,5 +1,7 @@
 import test_tabs { css }
-import ./looking { copies, has_poles, mirror, open_still, patches, slide }
+import ./looking {
+  color_on_disc, color_on_pad, copies, draw, has_poles, mirror, open_still, patches, slide,
+}
 
 with test_tabs
 
@@ -29,4 +31,33 @@ test "a different number of slots keeps the race as nearly as it can" {
   expect copies(tab) == ["9", "7", "10"] and has_poles(tab, mirror, 9)
   tab.type("Slots", "12")
   expect copies(tab) == ["13", "11", "14"]
+}
+
+test "a new ring is ready to draw on, and the fourth is the last" {
+  tab = open_still()
+  tab.click("Add a ring")
+  expect tab.texts(css(".selected strong")) == ["Mint ring"] and tab.is_disabled("Add a ring")
+  expect copies(tab) == ["13", "11", "12", "14"]
+  expect color_on_disc(tab, mirror, 22.0, 0.0) == "mint" and color_on_pad(tab, 0, 0) == "mint"
+}
+
+test "removing the selected ring selects another, and the last one stays" {
+  tab = open_still()
+  tab.click("Edit Tortoise")
+  tab.click("Remove Tortoise")
+  tab.click("Remove Horse")
+  expect tab.texts(css(".selected strong")) == ["Ostrich"] and tab.is_disabled("Remove Ostrich")
+  draw(tab, [(120, 100)])
+  expect color_on_pad(tab, 120, 100) == "scarlet"
+}
+
+test "a ring that's moved inward takes its pace with it, and stays selected" {
+  tab = open_still()
+  tab.press_in(css(".lanes li:first-child > button"), "space")
+  for key in ["down", "down", "space"] { tab.press(key) }
+  expect tab.texts(css(".lane strong")) == ["Ostrich", "Tortoise", "Horse"]
+  expect copies(tab) == ["11", "12", "13"] and tab.texts(css(".selected strong")) == ["Horse"]
+
+  // Its poles and its paper are now beside the hub.
+  expect [0.0, 14.0].map(degrees => color_on_disc(tab, mirror, 21.0, degrees)) == ["gold", "sky"]
 }

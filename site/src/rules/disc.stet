@@ -44,7 +44,7 @@ pub fn Disc.copies(self, ring: Ring) -> Copies { closest_copies(@slots, ring.dri
 pub fn Disc.ring(self, tint: Tint) -> read Ring? { @rings.first_where(ring => ring.tint == tint) }
 
 // One step of the maker's work, which Undo takes back whole.
-pub type Change = slots(Slots) | ring(Tint, RingChange)
+pub type Change = slots(Slots) | ring(Tint, RingChange) | add(Ring) | remove(Tint) | move(Tint, Int)
 
 // `paint` and `erase` name strokes by their positions in the drawing.
 pub type RingChange =
@@ -77,7 +77,19 @@ pub fn Disc.apply(edit self, change: Change) {
   match change {
     :slots(slots) => @slots = slots
     :ring(tint, ring_change) => if @position(tint) is some(i) { @rings[i].apply(ring_change) }
+    :add(ring) => @add(ring)
+    :remove(tint) => if @rings.size > 1 and @position(tint) is some(i) { _ = @rings.remove(i) }
+    :move(tint, to) => if 0 <= to < @rings.size and @position(tint) is some(from) {
+      moved = @rings.remove(from)
+      @rings.insert(to, moved)
+    }
   }
+}
+
+// A ring to add, if there's room. It's already in motion, so that the first stroke comes alive.
+pub fn Disc.blank_ring(self) -> Ring? {
+  tint = try Tint.all.first_where(free => @position(free) is none)
+  Ring { tint, animal: Animal { motion: Motion { bob: 40, lean: 30, stride: 70 } }, drift: 50 }
 }
 
 fn Ring.apply(edit self, change: RingChange) {

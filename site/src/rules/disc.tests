@@ -1,0 +1,31 @@
+import json
+
+fn three_rings() -> Disc {
+  var disc = Disc(12, Ring { tint: :sky, animal: Animal {} })
+  for tint in [Tint.rose, Tint.mint] { disc.add(Ring { tint, animal: Animal {} }) }
+  disc
+}
+
+test "a ring can be moved in either direction" {
+  var disc = three_rings()
+  disc.apply(:move(:mint, 0))
+  expect disc.rings.map(ring => ring.tint.name) == ["mint", "sky", "rose"]
+  disc.apply(:move(:mint, 1))
+  expect disc.rings.map(ring => ring.tint.name) == ["sky", "mint", "rose"]
+}
+
+test "a change that's out of date does nothing" {
+  var disc = three_rings()
+  disc.apply(:ring(:cream, :drift(40)))
+  disc.apply(:ring(:sky, :erase([3])))
+  disc.apply(:remove(:cream))
+  disc.apply(:move(:sky, 3))
+  disc.apply(:add(Ring { tint: :sky, animal: Animal { name: "Twin" } }))
+  expect disc == three_rings()
+}
+
+test "whatever is done to a disc, it can be saved and read back" (changes: List<Change>) {
+  var disc = three_rings()
+  for change in changes { disc.apply(change) }
+  expect json.try_decode<Disc>(json.encode(disc)) == disc
+}
