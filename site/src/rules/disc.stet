@@ -44,7 +44,13 @@ pub fn Disc.copies(self, ring: Ring) -> Copies { closest_copies(@slots, ring.dri
 pub fn Disc.ring(self, tint: Tint) -> read Ring? { @rings.first_where(ring => ring.tint == tint) }
 
 // One step of the maker's work, which Undo takes back whole.
-pub type Change = slots(Slots) | ring(Tint, RingChange) | add(Ring) | remove(Tint) | move(Tint, Int)
+pub type Change =
+  | slots(Slots)
+  | ring(Tint, RingChange)
+  | add(Ring)
+  | remove(Tint)
+  | move(Tint, Int)
+  | replace(Disc)
 
 // `paint` and `erase` name strokes by their positions in the drawing.
 pub type RingChange =
@@ -83,6 +89,7 @@ pub fn Disc.apply(edit self, change: Change) {
       moved = @rings.remove(from)
       @rings.insert(to, moved)
     }
+    :replace(other) => self = other
   }
 }
 

@@ -1,0 +1,74 @@
+// The commands that act on the whole disc.
+import icons { Icon }
+import json
+import widgets/toasts
+import ./animals/stable
+import ./rules/disc { Disc }
+import ./studio
+
+fn save_file() {
+  Files.download(
+    Files.from_bytes("carousel-disc.json", "application/json", json.encode(studio.disc))
+  )
+}
+
+fn start_over() {
+  if studio.disc == stable.first_disc() { return toasts.show("This is already the first disc.") }
+  studio.apply(:replace(stable.first_disc()))
+  toasts.show("Started over. Undo brings your disc back.")
+}
+
+pub view Toolbar(on.print) {
+  <div class="toolbar">
+    <IconButton label="Undo" disabled={not studio.can_undo} on.click={studio.undo()}>
+      <Icon name={icons.undo_2}/>
+    </IconButton>
+    <IconButton label="Redo" disabled={not studio.can_redo} on.click={studio.redo()}>
+      <Icon name={icons.redo_2}/>
+    </IconButton>
+    <IconButton label="Start over" on.click={start_over()}>
+      <Icon name={icons.file_plus}/>
+    </IconButton>
+    <OpenButton/>
+    <IconButton label="Save to a file" on.click={save_file()}><Icon name={icons.save}/></IconButton>
+    <button class="primary" on.click={on.print()}>
+      <Icon name={icons.printer}/>"Print the disc"
+    </button>
+  </div>
+}
+
+view IconButton(label: Str, children: view(), ...button) {
+  <button class="icon ghost" aria-label={label} data-tip={label} ...>children()</button>
+}
+
+view OpenButton() {
+  var files_read = 0
+
+  action open(file: File) {
+    queue if running
+
+    text = await Files.read_text(file)
+    if text is some(contents) and json.try_decode<Disc>(contents) is some(opened) {
+      studio.apply(:replace(opened))
+    } else {
+      toasts.show("That file isn't a disc that was saved here.", kind: :error)
+    }
+
+    // A new key replaces the field, so that the same file can be chosen again.
+    @files_read += 1
+    Window.focus("open")
+  }
+
+  <label class="button icon ghost" data-tip="Open a saved disc">
+    <Icon name={icons.folder_open}/>
+    <input
+      type="file"
+      id="open"
+      class="sr-only"
+      accept=".json"
+      aria-label="Open a saved disc"
+      key={@files_read}
+      on.change={for file in event.files { open(file) }}
+    />
+  </label>
+}

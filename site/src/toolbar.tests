@@ -1,0 +1,35 @@
+import test_tabs
+import ./looking { color_on_pad, copies, draw, open_still, slide }
+
+with test_tabs
+
+test "a disc that's saved to a file can be opened, and opened again" {
+  tab = open_still()
+  slide(tab, "Drift of Horse", 90)
+  draw(tab, [(220, 100)])
+  tab.click("Save to a file")
+  tab.add_file("mine.json", "application/json", tab.downloads()[0].body)
+  for _ in 0..2 {
+    tab.click("Start over")
+    expect copies(tab) == ["13", "11", "12"] and color_on_pad(tab, 220, 100) == "sky"
+    tab.type("Open a saved disc", "mine.json")
+    expect copies(tab) == ["16", "11", "12"] and color_on_pad(tab, 220, 100) == "scarlet"
+  }
+}
+
+test "starting over can be undone, even after a second press" {
+  tab = open_still()
+  tab.click("Remove Horse")
+  tab.click("Start over")
+  tab.click("Start over")
+  tab.click("Undo")
+  expect copies(tab) == ["11", "12"]
+}
+
+test "any other file is refused, and the disc stays" {
+  tab = open_still()
+  text = each("hello", `{"slots":3,"rings":[{"tint":"sky","animal":{}}]}`)
+  tab.add_file("other.json", "application/json", text.bytes)
+  tab.type("Open a saved disc", "other.json")
+  expect tab.is_visible("That file isn't a disc that was saved here.") and tab.is_disabled("Undo")
+}
