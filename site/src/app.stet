@@ -2,6 +2,7 @@
 import widgets/toasts
 import widgets/tooltips
 import ./easel { Easel }
+import ./keys
 import ./mirror { Mirror }
 import ./printing { PrintDialog, SpareSheet }
 import ./race { Race }
@@ -11,7 +12,7 @@ import ./toolbar { Toolbar }
 var is_printing = false
 
 view Page() {
-  <div class="workshop dark">
+  <div class="workshop dark" on.keydown={keys.press(event)}>
     <header>
       <h1>"The Carousel Disc"</h1>
       <p class="muted">"Draw one slice. Set the race. Print it, and spin it at a mirror."</p>

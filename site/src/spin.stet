@@ -45,18 +45,25 @@ pub view SpinControls() {
         class="icon ghost"
         aria-label="Previous flash"
         data-tip="Previous flash"
+        data-tip-keys=","
         on.click={step(-1)}
       >
         <Icon name={icons.step_back}/>
       </button>
-      <button class="toggle" on.click={toggle()}>
+      <button class="toggle" data-tip="Spin or hold" data-tip-keys="S" on.click={toggle()}>
         if @is_spinning {
           <Icon name={icons.pause}/>"Hold"
         } else {
           <Icon name={icons.play}/>"Spin"
         }
       </button>
-      <button class="icon ghost" aria-label="Next flash" data-tip="Next flash" on.click={step(1)}>
+      <button
+        class="icon ghost"
+        aria-label="Next flash"
+        data-tip="Next flash"
+        data-tip-keys="."
+        on.click={step(1)}
+      >
         <Icon name={icons.step_forward}/>
       </button>
     </div>
