@@ -4,6 +4,7 @@ import ./dial { Dial }
 import ./picture/canvas
 import ./picture/face { face }
 import ./rules/angles { radians }
+import ./rules/disc { Disc }
 import ./rules/layout { disc_radius }
 import ./rules/push { Push }
 import ./spin
@@ -49,6 +50,10 @@ fn on_face(event: PointerEvent) -> (F64, F64) {
   ((event.x / event.width - 0.5) * F64(diameter), (event.y / event.height - 0.5) * F64(diameter))
 }
 
+fn is_detailed(disc: Disc) -> Bool {
+  disc.rings.sum(ring => ring.animal.drawing.sum(stroke => stroke.points.size)) > 800
+}
+
 view Flashes() {
   var glass: CanvasRenderingContext2D? = none
   var width = 1
@@ -64,6 +69,9 @@ view Flashes() {
   task paint_card {
     restart on studio.disc, @width
 
+    // Copying a detailed drawing at every move would make the pen stutter, so that waits for a
+    // pause.
+    if studio.held_surface == :pad and is_detailed(studio.disc) { await sleep(200ms) }
     pen = @card else return
 
     // The extra pixels keep thin lines sharp when the card is turned.

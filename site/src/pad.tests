@@ -1,4 +1,7 @@
-import test_tabs { css }
+import json
+import test_tabs { css, wait }
+import ./rules/disc { Animal, Disc, Ring }
+import ./rules/sketches { line }
 import ./looking {
   color_on_disc, color_on_pad, draw, mirror, open_still, pad, pad_pixel, patches, pixel,
   point_on_pad,
@@ -100,4 +103,16 @@ test "Clear empties the slice, and Undo brings the animal back" {
   expect tab.is_visible("Draw an animal here, facing right.")
   tab.click("Undo")
   expect color_on_pad(tab, -120, -10) == "ivory"
+}
+
+test "with a detailed drawing, the pad keeps up and the mirror follows at a pause" {
+  detailed = Animal { drawing: [line(List.filled_by(1000, i => (i % 20 - 10, 0)))] }
+  tab = open_still()
+  tab.store(:local, "disc", json.encode(Disc(12, Ring { tint: :sky, animal: detailed })))
+  tab.click("Broad nib")
+  point_on_pad(tab, 0, 0)
+  tab.pointer_down()
+  expect color_on_pad(tab, 0, 0) == "scarlet" and color_on_disc(tab, mirror, 62.5, 0.0) == "soot"
+  wait(250ms)
+  expect color_on_disc(tab, mirror, 62.5, 0.0) == "scarlet"
 }

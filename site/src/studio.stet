@@ -18,7 +18,7 @@ var grip: (Surface, Int)? = none
 var selected_tint: Tint? = none
 
 pub live held_surface = @grip.map(held => held.0)
-pub live disc = changed(@saved.value, @pending)
+pub live disc = if @pending is some(change) { changed(@saved.value, change) } else { @saved.value }
 pub live can_undo = @history.can_undo()
 pub live can_redo = @history.can_redo()
 
@@ -31,8 +31,8 @@ pub fn select(tint: Tint) {
   @selected_tint = tint
 }
 
-fn changed(take before: Disc, change: Change?) -> Disc {
-  if change is some(made) { before.apply(made) }
+fn changed(take before: Disc, change: Change) -> Disc {
+  before.apply(change)
   before
 }
 

@@ -19,8 +19,10 @@ pub fn face(disc: Disc) -> List<Layer> {
 fn ring(disc: Disc, index: Int) -> List<Layer> {
   slice = ring_slice(disc, index)
   poles: List<Mark> = if disc.rings[index].has_pole { [pole(slice)] } else { [] }
-  figures = engrave(disc, index)
-    .map(figure => Layer { angle: figure.angle, shapes: (poles + figure.marks).map(shape_of) })
+  figures = engrave(disc, index).map(figure => Layer {
+    angle: figure.angle,
+    shapes: poles.map(shape_of) + figure.marks.map(shape_of),
+  })
 
   [edged_plate(slice.band.outer, disc.rings[index].tint.color)] + figures
 }
