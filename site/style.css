@@ -21,4 +21,6 @@
 .panel > *, header > * { margin-block: 0; }
 .panel h2 { margin-inline-end: auto; font: 600 1.25rem var(--font-heading); letter-spacing: 0; white-space: nowrap; }
 
+@media screen { html { background: #160f0e; color-scheme: dark; } }
+@media print { html, body { background: none; } }
 @page { size: portrait; margin: 12mm; }

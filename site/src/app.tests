@@ -9,6 +9,7 @@ test "the page and its dialog fit a phone, a tablet and a laptop" {
   tab.type("Name", "Wwwwwwwwwwwwwwwwwwwwwwww")
   tab.click("Add a ring")
   expect not tab.overflows_horizontally(css("html, .panel"))
+  expect tab.bounding_box("Remove Ostrich").x > tab.bounding_box("Edit Ostrich").x + 100.0
   tab.click("Print the disc")
   expect not tab.overflows_horizontally(css("dialog"))
 }

@@ -5,12 +5,29 @@
 .desk > small { align-self: center; margin: 0; font-size: 0.75rem; text-align: center; }
 
 .movements { display: grid; grid-template-columns: repeat(4, minmax(0, 1fr)) auto; gap: 0.75rem; }
-.movements label { display: grid; grid-template: auto 1.25rem / minmax(0, 1fr); align-items: center; gap: 0; margin: 0; font-size: 0.8rem; line-height: 1.2; }
+
+.movements label {
+  display: grid;
+  grid-template: auto 1.25rem / minmax(0, 1fr);
+  align-items: center;
+  gap: 0;
+  margin: 0;
+  font-size: 0.8rem;
+  line-height: 1.2;
+}
+
 .movements input { margin: 0; }
 .movements [type="range"] { width: 100%; height: 1.25rem; min-height: 0; }
 
 .stable { display: grid; grid-template-columns: repeat(6, minmax(0, 1fr)); gap: 0.4rem; }
-.stable button { display: grid; padding: 0.15rem 0.35rem; border-radius: 0.4rem; background: #cdb893; }
+
+.stable button {
+  display: grid;
+  padding: 0.15rem 0.35rem;
+  border-radius: 0.4rem;
+  background: #cdb893;
+}
+
 .stable button:hover { background: #f8ecd0; }
 
 @media (max-width: 34rem) {

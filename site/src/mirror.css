@@ -10,6 +10,13 @@
   box-shadow: 0 1rem 3rem #0009, 0 0 7rem #eab2381f;
 }
 
-.disc { position: relative; border-radius: 50%; cursor: grab; touch-action: none; user-select: none; }
+.disc {
+  position: relative;
+  border-radius: 50%;
+  cursor: grab;
+  touch-action: none;
+  user-select: none;
+}
+
 .disc:active { cursor: grabbing; }
 .glass { border-radius: 50%; display: block; width: 100%; aspect-ratio: 1; }

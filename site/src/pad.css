@@ -1,9 +1,19 @@
 .pad { position: relative; user-select: none; }
-canvas { display: block; width: 100%; aspect-ratio: 3 / 2; border-radius: var(--radius); cursor: crosshair; touch-action: none; }
+
+canvas {
+  display: block;
+  width: 100%;
+  aspect-ratio: 3 / 2;
+  border-radius: var(--radius);
+  cursor: crosshair;
+  touch-action: none;
+}
 
 p {
   position: absolute;
-  inset: 32% 0 auto;
+  inset: 24% 0 auto;
+  width: 9.5em;
+  margin-inline: auto;
   color: #2b1d1a;
   font: italic 1.15rem var(--font-heading);
   text-align: center;

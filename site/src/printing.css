@@ -29,7 +29,15 @@ p { font-style: italic; }
 
 @media print {
   .print-dialog { width: auto; max-width: none; padding: 0; }
-  .sheet { width: var(--diameter); margin-inline: auto; color: black; font-size: 10pt; break-inside: avoid; }
+
+  .sheet {
+    width: var(--diameter);
+    margin-inline: auto;
+    color: black;
+    font-size: 10pt;
+    break-inside: avoid;
+  }
+
   canvas { width: var(--diameter); max-width: none; margin-bottom: 8mm; }
   footer { display: none; }
 }

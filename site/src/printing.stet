@@ -8,8 +8,9 @@ import ./picture/svg { svg_file }
 import ./rules/layout { disc_radius, millimeter }
 import ./studio
 
-// This gives 300 dots to the inch.
-const sheet_pixels = 2126
+// Paper gets 300 dots to the inch. A screen gets fewer, since it would shrink that many raggedly.
+const paper_pixels = 2126
+const screen_pixels = 940
 
 pub view PrintDialog(on.close) {
   <dialog.Dialog class="print-dialog" aria-label="Print the disc" on.close={on.close()}>
@@ -37,23 +38,23 @@ view Sheet(is_on_screen: Bool) {
   var paper: CanvasRenderingContext2D? = none
 
   // The face is printed reversed, so that the mirror shows what the preview did.
-  fn paint() {
+  fn paint(pixels: Int) {
     pen = @paper else return
-    canvas.start(pen, sheet_pixels, sheet_pixels, 2 * disc_radius)
+    canvas.start(pen, pixels, pixels, 2 * disc_radius)
     pen.scale(-1, 1)
     canvas.paint_layers(pen, face(studio.disc))
   }
 
   fn watch(element: HTMLCanvasElement) {
     @paper = element.get_context("2d")
-    window.on_beforeprint(_ => paint())
+    window.on_beforeprint(_ => paint(paper_pixels))
   }
 
   task keep_painted {
     run while is_on_screen and @paper is not none
     restart on studio.disc
 
-    paint()
+    paint(screen_pixels)
   }
 
   <div class="sheet" style.--diameter="{2 * disc_radius / millimeter}mm">

@@ -3,4 +3,4 @@
 .toggle { width: 5.75rem; }
 label { gap: 0.6rem; }
 input { width: 7rem; }
-.readout { min-width: 8.5rem; text-align: center; font-variant-numeric: tabular-nums; }
+.readout { margin: 0; min-width: 8.5rem; text-align: center; font-variant-numeric: tabular-nums; }

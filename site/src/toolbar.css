@@ -2,3 +2,18 @@
 .primary { margin-inline-start: 0.4rem; }
 label { position: relative; margin: 0; }
 label:has(:focus-visible) { outline: 2px solid var(--brass); }
+
+/* Here the pad is far down the page, and Undo should still be within reach. */
+@media (max-width: 56rem) {
+  .toolbar {
+    position: sticky;
+    top: 0.25rem;
+    z-index: 2;
+    width: fit-content;
+    margin: 0.5rem auto;
+    padding: 0.25rem;
+    border-radius: 0.8rem;
+    background: #2d201d;
+    box-shadow: 0 0.2rem 0.8rem #0008;
+  }
+}

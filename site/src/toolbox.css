@@ -13,14 +13,34 @@
 
 .tool :global(svg) { width: 1.15rem; height: 1.15rem; }
 .tool:hover, .nib:hover { background: #ffffff12; }
-.tool[aria-pressed="true"], .nib[aria-pressed="true"] { background: #e9c37230; color: var(--brass); }
 
-.paints, .paints > div { display: flex; flex-wrap: wrap; align-items: center; justify-content: space-between; gap: 0.4rem; }
-.ink, .nib { display: grid; place-content: center; width: 1.7rem; height: 1.7rem; min-height: 0; border-radius: 50%; }
+.tool[aria-pressed="true"], .nib[aria-pressed="true"] {
+  background: #e9c37230;
+  color: var(--brass);
+}
+
+.paints, .paints > div {
+  display: flex;
+  flex-wrap: wrap;
+  align-items: center;
+  justify-content: space-between;
+  gap: 0.4rem;
+}
+
+.ink, .nib {
+  display: grid;
+  place-content: center;
+  width: 1.7rem;
+  height: 1.7rem;
+  min-height: 0;
+  border-radius: 50%;
+}
+
 .ink { box-shadow: inset 0 0 0 1px #ffffff55; }
 .ink[aria-pressed="true"] { box-shadow: 0 0 0 2px #221816, 0 0 0 4px var(--brass); }
 .nib span { aspect-ratio: 1; border-radius: 50%; background: currentColor; }
 
 @media (max-width: 34rem) {
   .tools { grid-auto-flow: column; }
+  .paints, .paints > div { gap: 0.2rem; }
 }
