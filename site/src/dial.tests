@@ -59,3 +59,14 @@ test "a second finger is ignored, and an interrupted touch is taken back" {
   tab.cancel_touch()
   expect copies(tab) == ["13", "11", "12"] and tab.is_disabled("Undo")
 }
+
+test "the lit stop is under the pointer, when that asks for just its drift" {
+  tab = open_still()
+  point(tab, 66.0, 0.0)
+  tab.pointer_down()
+  point(tab, 66.0, 44.0)
+  (glass, stop) = (tab.bounding_box(mirror), tab.bounding_box(css(".stop.chosen circle")))
+  (x, y) = pixel(tab, mirror, 79.0, 44.0)
+  expect (stop.x + stop.width / 2.0).is_near(glass.x + x, 2.0)
+  expect (stop.y + stop.height / 2.0).is_near(glass.y + y, 2.0)
+}

@@ -67,3 +67,12 @@ test "a name that's left half typed stays with its own ring, as one step" {
   tab.click("Undo")
   expect tab.is_visible("Edit Horse") and tab.is_disabled("Undo")
 }
+
+test "the mirror shows a drawing the same way round as the pad does" {
+  tab = open_blank_ring()
+  draw(tab, [(100, -100)])
+  tab.click("Leaf")
+  draw(tab, [(-100, 100)])
+  expect color_on_disc(tab, mirror, 72.5, 4.6) == "scarlet"
+  expect color_on_disc(tab, mirror, 61.0, -5.5) == "leaf"
+}

@@ -55,3 +55,12 @@ test "it spins from the start, unless the person has asked for less motion" {
   expect open_tab("/").is_visible("12 flashes a second")
   expect open_still().is_visible("Spin")
 }
+
+test "a slot is 3 mm wide, and ends 79 mm from the center" {
+  tab = open_still()
+  for side in [-1.0, 1.0] {
+    expect color_on_disc(tab, mirror, 79.6, 0.6 * side) == "clear"
+    expect color_on_disc(tab, mirror, 78.6, 0.6 * side) != "clear"
+    expect color_on_disc(tab, mirror, 79.6, 1.4 * side) != "clear"
+  }
+}

@@ -61,3 +61,11 @@ test "a ring that's moved inward takes its pace with it, and stays selected" {
   // Its poles and its paper are now beside the hub.
   expect [0.0, 14.0].map(degrees => color_on_disc(tab, mirror, 21.0, degrees)) == ["gold", "sky"]
 }
+
+test "a lane's lit notch is as far along as its drift" {
+  tab = open_still()
+  lane = tab.bounding_box(css(".selected .notches"))
+  notch = tab.bounding_box(css(".selected .chosen"))
+  share = (notch.x + notch.width / 2.0 - lane.x) / lane.width
+  expect share.is_near((90.0 + 27.7) / 180.0, 0.01)
+}
