@@ -1,6 +1,7 @@
 // The commands that act on the whole disc.
 import icons { Icon }
 import json
+import uploads
 import widgets/toasts
 import ./animals/stable
 import ./rules/disc { Disc }
@@ -10,6 +11,17 @@ fn save_file() {
   Files.download(
     Files.from_bytes("carousel-disc.json", "application/json", json.encode(studio.disc))
   )
+}
+
+action open_file(file: File) {
+  queue if running
+
+  text = await Files.read_text(file)
+  if text is some(contents) and json.try_decode<Disc>(contents) is some(opened) {
+    studio.apply(:replace(opened))
+  } else {
+    toasts.show("That file isn't a disc that was saved here.", kind: :error)
+  }
 }
 
 fn start_over() {
@@ -42,33 +54,14 @@ view IconButton(label: Str, children: view(), ...button) {
 }
 
 view OpenButton() {
-  var files_read = 0
-
-  action open(file: File) {
-    queue if running
-
-    text = await Files.read_text(file)
-    if text is some(contents) and json.try_decode<Disc>(contents) is some(opened) {
-      studio.apply(:replace(opened))
-    } else {
-      toasts.show("That file isn't a disc that was saved here.", kind: :error)
-    }
-
-    // A new key replaces the field, so that the same file can be chosen again.
-    @files_read += 1
-    Window.focus("open")
-  }
-
-  <label class="button icon ghost" data-tip="Open a saved disc">
+  <uploads.FileButton
+    class="icon ghost"
+    aria-label="Open a saved disc"
+    data-tip="Open a saved disc"
+    accept=".json"
+    multiple={false}
+    on.files={for file in value { open_file(file) }}
+  >
     <Icon name={icons.folder_open}/>
-    <input
-      type="file"
-      id="open"
-      class="sr-only"
-      accept=".json"
-      aria-label="Open a saved disc"
-      key={@files_read}
-      on.change={for file in event.files { open(file) }}
-    />
-  </label>
+  </uploads.FileButton>
 }
