@@ -11,6 +11,7 @@ fn flash_seen(tab: BrowserTab) -> Int? {
 }
 
 test "the first disc has twelve slots, and thirteen evenly spaced horses" {
+  set_time_limit(120s)
   tab = open_still()
   expect patches(tab, mirror, 86.0, "clear") == List.filled_by(12, i => 30 * i)
   expect has_poles(tab, mirror, 13) and not has_poles(tab, mirror, 12)

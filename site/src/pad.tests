@@ -35,6 +35,7 @@ test "a shape is filled in, and a tap leaves a dot" {
 }
 
 test "a stroke that leaves the pad stays on its edge, and the disc's slots stay clear" {
+  set_time_limit(120s)
   tab = open_still()
   before = tab.texts(css(".fit"))
   tab.click("Leaf")

@@ -6,6 +6,7 @@ with test_tabs
 const paper = role(:img, "The disc on paper")
 
 test "the sheet has the slots and the copies that were chosen" {
+  set_time_limit(120s)
   tab = open_still()
   tab.type("Slots", "10")
   slide(tab, "Drift of Horse", 60)

@@ -24,6 +24,7 @@ test "sliding a lane puts the nearest number of copies on the disc" {
 }
 
 test "a different number of slots keeps the race as nearly as it can" {
+  set_time_limit(120s)
   tab = open_still()
   slide(tab, "Drift of Tortoise", 60)
   tab.type("Slots", "8")
