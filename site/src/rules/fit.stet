@@ -71,6 +71,8 @@ pub fn fit(poses: [Drawing], slice: RingSlice) -> Fitting {
   while too_large - fitting.scale > 1 {
     invariant fitting.slice == slice and fitting.center == center and fitting.holds(poses)
     invariant fitting.scale < too_large <= slice.full_scale() + 1
+
+    // The search closes in on a scale that fits, and is next to one that doesn't.
     invariant too_large > slice.full_scale()
       or not Fitting { slice, center, scale: too_large }.holds(poses)
 
@@ -81,6 +83,7 @@ pub fn fit(poses: [Drawing], slice: RingSlice) -> Fitting {
   fitting
 }
 
+// At a scale of 1 any drawing is a speck in the middle of its slice, so the search can't fail.
 proof fn smallest_scale_fits(fitting: Fitting, poses: [Drawing]) {
   require fitting.scale == 1
 
