@@ -36,5 +36,11 @@ pub fn last_flash(slots: Slots, spun: Int) -> Int {
 
 // The angle of the flash that's `steps` after the latest one, or before it if that's negative.
 pub fn flash_after(slots: Slots, spun: Int, steps: Int) -> Int {
+  require 0 <= spun < full_turn
+
+  // It's that many slots further on, however often that goes round.
+  claim 0 <= result < full_turn
+  claim result * slots == (spun * slots / full_turn + steps).floor_mod(slots) * full_turn
+
   (last_flash(slots, spun) + steps * (full_turn / slots)).floor_mod(full_turn)
 }

@@ -76,8 +76,26 @@ pub table set_same_thing(earlier: Change, later: Change) -> Bool {
 pub fn Disc.apply(edit self, change: Change) {
   // Work on one ring never disturbs another.
   claim if change is :ring(tint, _) {
-    @rings.size == old @rings.size
+    @slots == old @slots
+      and @rings.size == old @rings.size
       and every i, ring in old @rings { ring.tint == tint or @rings[i] == ring }
+  }
+
+  // The race is set as it was asked for, and that changes no drawing.
+  claim if change is :slots(slots) { @slots == slots and @rings == old @rings }
+  claim if change is :ring(tint, :drift(drift)) {
+    every i, ring in old @rings {
+      if ring.tint == tint { @rings[i] == Ring { ..ring, drift } }
+    }
+  }
+
+  // Adding, removing or moving a ring loses no other ring, and changes none.
+  claim if change is :add(_) | :move(_, _) {
+    every ring in old @rings { @rings.has(ring) }
+  }
+
+  claim if change is :remove(tint) {
+    every ring in old @rings { ring.tint == tint or @rings.has(ring) }
   }
 
   match change {
@@ -101,6 +119,11 @@ pub fn Disc.blank_ring(self) -> Ring? {
 
 fn Ring.apply(edit self, change: RingChange) {
   claim @tint == old @tint
+  claim if change is :drift(drift) {
+    self == Ring { ..old self, drift }
+  } else {
+    @drift == old @drift
+  }
 
   match change {
     :drift(drift) => @drift = drift

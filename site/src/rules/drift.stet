@@ -26,12 +26,23 @@ spec fn scaled_miss(slots: Int, wanted: Int, copies: Int) -> Int {
   if miss < 0 { -miss } else { miss }
 }
 
+spec fn are_tied(slots: Int, wanted: Int, one: Int, other: Int) -> Bool {
+  scaled_miss(slots, wanted, one) * other == scaled_miss(slots, wanted, other) * one
+}
+
 // The number of copies whose drift is nearest to the wanted one. A tie goes to the slower drift.
 pub fn closest_copies(slots: Slots, wanted: Drift) -> Copies {
   // No whole number of copies, however large, comes closer.
   claim every other: Int {
     if other >= 1 {
       scaled_miss(slots, wanted, result) * other <= scaled_miss(slots, wanted, other) * result
+    }
+  }
+
+  // Any other number that comes just as close has a faster drift.
+  claim every other: Int {
+    if other >= 1 and other != result and are_tied(slots, wanted, result, other) {
+      (result - slots).abs() * other < (other - slots).abs() * result
     }
   }
 
