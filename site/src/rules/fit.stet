@@ -3,6 +3,8 @@ import ./drawing { Drawing, Point, Stroke, center_of, pad_ring_height }
 import ./drift { Copies }
 import ./layout { Band }
 
+part fit_proofs
+
 // A drawing that's being tried for size may be far off the disc, but never by a meter.
 pub type Length = Int where -1_000_000 <= it <= 1_000_000
 pub type Reach = Int where 0 <= it <= 1_000_000
@@ -31,7 +33,12 @@ pub fn RingSlice.holds(self, spot: Spot, reach: Reach) -> Bool {
 pub type Scale = Int where 1 <= it <= 200
 
 // The scale of a drawing that needs no shrinking.
-pub fn RingSlice.full_scale(self) -> Scale { @band.height() / pad_ring_height }
+pub fn RingSlice.full_scale(self) -> Scale {
+  // The part of the pad that stands for the ring is then as high as the ring, to the nearest below.
+  claim result * pad_ring_height <= @band.outer - @band.inner < (result + 1) * pad_ring_height
+
+  @band.height() / pad_ring_height
+}
 
 // The pad's `center` goes to the middle of the slice. All of a ring's poses share one fitting, so
 // that an animal doesn't change size as it runs.
@@ -45,9 +52,19 @@ pub fn Fitting.place(self, point: Point) -> Spot {
 }
 
 // How far a stroke's ink spreads to each side of its line.
-pub fn Fitting.reach(self, stroke: Stroke) -> Reach { (stroke.width * @scale + 1) / 2 }
+pub fn Fitting.reach(self, stroke: Stroke) -> Reach {
+  // The two sides make up the pen's width at this scale, and at most a micrometer more.
+  claim 0 <= 2 * result - stroke.width * @scale <= 1
 
-pub fn Fitting.percent(self) -> Int { 100 * @scale / @slice.full_scale() }
+  (stroke.width * @scale + 1) / 2
+}
+
+pub fn Fitting.percent(self) -> Int {
+  // It's rounded down, so a drawing that was shrunk at all is never said to be at 100.
+  claim result * @slice.full_scale() <= 100 * @scale < (result + 1) * @slice.full_scale()
+
+  100 * @scale / @slice.full_scale()
+}
 
 pub fn Fitting.holds_pose(self, pose: [Stroke]) -> Bool {
   pose.all(stroke => stroke.points.all(point => @slice.holds(@place(point), @reach(stroke))))
@@ -58,10 +75,10 @@ pub fn Fitting.holds(self, poses: [Drawing]) -> Bool { poses.all(pose => @holds_
 pub fn fit(poses: [Drawing], slice: RingSlice) -> Fitting {
   claim result.slice == slice and result.holds(poses)
 
-  // It's never enlarged, and it's only shrunk as far as it has to be.
+  // It's never enlarged, and it's only shrunk as far as it has to be: no larger size would fit.
   claim result.scale <= slice.full_scale()
-  claim if result.scale < slice.full_scale() {
-    not Fitting { ..result, scale: result.scale + 1 }.holds(poses)
+  claim every scale in result.scale + 1..=slice.full_scale() {
+    not Fitting { ..result, scale }.holds(poses)
   }
 
   center = center_of(poses)
@@ -80,27 +97,11 @@ pub fn fit(poses: [Drawing], slice: RingSlice) -> Fitting {
     if halfway.holds(poses) { fitting = halfway } else { too_large = halfway.scale }
   }
 
-  fitting
-}
-
-// At a scale of 1 any drawing is a speck in the middle of its slice, so the search can't fail.
-proof fn smallest_scale_fits(fitting: Fitting, poses: [Drawing]) {
-  require fitting.scale == 1
-
-  claim fitting.holds(poses)
-
-  prove every stroke: Stroke {
-    every point: Point {
-      fitting.slice.holds(fitting.place(point), fitting.reach(stroke))
-    }
+  prove every scale in too_large..=slice.full_scale() {
+    not Fitting { slice, center, scale }.holds(poses)
   } by {
-    speck_fits(fitting.slice, fitting.place(point), fitting.reach(stroke))
+    smaller_fits_too(Fitting { slice, center, scale }, too_large, poses)
   }
-}
 
-proof fn speck_fits(slice: RingSlice, spot: Spot, reach: Reach) {
-  require -2000 <= spot.across <= 2000, -2000 <= spot.out - slice.band.middle() <= 2000
-  require reach <= 30
-
-  claim slice.holds(spot, reach)
+  fitting
 }
