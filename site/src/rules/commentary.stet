@@ -1,7 +1,7 @@
 // Puts the race into words.
 import ./disc { Disc, Ring }
 import ./drift { drift_of }
-import ./engraving { percent_size }
+import ./engraving { fitted_poses }
 
 // An animal that has no name goes by its ring's color.
 pub fn name(ring: Ring) -> Text {
@@ -9,7 +9,18 @@ pub fn name(ring: Ring) -> Text {
 }
 
 pub fn fit_note(disc: Disc, index: Int) -> Text {
-  percent = percent_size(disc, index)
+  require 0 <= index < disc.rings.size
+
+  // It tells of the same fitting that `engrave` draws with.
+  spec fitting = fitted_poses(disc, index).fitting
+  spec full = fitting.slice.full_scale()
+  claim if fitting.scale == full {
+    result == "Fits as drawn"
+  } else {
+    result == "Shrunk to {100 * fitting.scale / full}% to fit"
+  }
+
+  percent = fitted_poses(disc, index).fitting.percent()
   if percent < 100 { "Shrunk to {percent}% to fit" } else { "Fits as drawn" }
 }
 

@@ -42,7 +42,16 @@ pub fn Motion.amount(self, movement: Movement) -> edit Percent {
 
 // One pose for each copy. Together they make one whole cycle, so the last leads into the first.
 pub fn poses(drawing: [Stroke], motion: Motion, copies: Copies) -> List<Drawing> {
+  claim never panics
   claim result.size == copies
+
+  // Motion only moves points. It drops none, and changes no stroke's ink or pen.
+  claim every pose in result {
+    pose.size == drawing.size and every j, stroke in drawing {
+      pose[j] == Stroke { ..stroke, points: pose[j].points }
+        and pose[j].points.size == stroke.points.size
+    }
+  }
 
   body = Body { center: center_of([drawing]), legs: leg_span(drawing) }
   List.filled_by(copies, i => {
