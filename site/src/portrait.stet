@@ -14,7 +14,7 @@ pub view Portrait(drawing: [Stroke]) {
     for i, stroke in drawing key i {
       shape = shapes.of_stroke(stroke)
       <path
-        d={shape.path}
+        d={shape.path()}
         fill={shape.fill else "none"}
         stroke={shape.stroke}
         stroke-width={shape.width}

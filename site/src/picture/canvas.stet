@@ -13,7 +13,7 @@ pub fn paint_layers(pen: CanvasRenderingContext2D, layers: [Layer]) {
 }
 
 pub fn paint(pen: CanvasRenderingContext2D, shape: Shape) {
-  path = Path2D(shape.path)
+  path = Path2D(shape.path())
   if shape.fill is some(color) {
     pen.fill_style = color
     pen.fill(path, :nonzero)

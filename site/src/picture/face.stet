@@ -6,7 +6,7 @@ import ../rules/drawing { Ink }
 import ../rules/drift { Slots }
 import ../rules/engraving { Mark, engrave, pole, ring_slice }
 import ../rules/layout { band, disc_radius, slot_bottom, slot_width }
-import ./shapes { Layer, Shape, circle }
+import ./shapes { Layer, Pair, Shape, circle }
 
 const rim_color: Literal = "#7c1d22"
 
@@ -28,21 +28,28 @@ fn ring(disc: Disc, index: Int) -> List<Layer> {
 }
 
 fn shape_of(mark: Mark) -> Shape {
-  points = mark.spots.map(spot => (Int(spot.across), -spot.out))
+  points: List<Pair> = mark.spots.map(spot => (spot.across, -spot.out))
   shapes.inked(points, mark.ink, 2 * mark.reach, mark.is_filled)
 }
 
 // The edge is inside the radius, so that it covers nothing of the ring outside.
 fn edged_plate(radius: Int, color: Literal) -> Layer {
   Layer {
-    shapes: [Shape { path: circle(radius - 200), fill: color, stroke: "#c99a3c", width: 400 }],
+    shapes: [
+      Shape {
+        outline: :ornament(circle(radius - 200)),
+        fill: color,
+        stroke: "#c99a3c",
+        width: 400,
+      },
+    ],
   }
 }
 
 // The ornaments here and on the canopy are repeated once for each slot, so they seem to stand still
 // while the animals race past.
 fn rim(slots: Slots) -> List<Layer> {
-  card = Layer { shapes: [Shape { path: outline(slots), fill: rim_color }] }
+  card = Layer { shapes: [Shape { outline: :ornament(scissor_line(slots)), fill: rim_color }] }
   lamps: List<Shape> = [
     lamp(full_turn / slots * 3 / 10, 900, :ivory),
     lamp(full_turn / slots * 5 / 10, 1900, :gold),
@@ -54,11 +61,11 @@ fn rim(slots: Slots) -> List<Layer> {
 
 fn lamp(angle: Int, radius: Int, ink: Ink) -> Shape {
   (x, y) = turned(0, 83_500, angle)
-  Shape { path: circle(radius, x: x, y: y), fill: ink.color }
+  Shape { outline: :ornament(circle(radius, x: x, y: y)), fill: ink.color }
 }
 
 // The line that the scissors follow. The slots are real gaps in it, and aren't painted on.
-fn outline(slots: Slots) -> Text {
+fn scissor_line(slots: Slots) -> Text {
   half = slot_width / 2
   top = (disc_radius * disc_radius - half * half).isqrt()
   var path = "M{at(half, top, 0)}"
@@ -77,12 +84,14 @@ fn canopy(slots: Slots, radius: Int) -> List<Layer> {
   length = radius - 400
   spread = full_turn / slots / 4
   stripe = Shape {
-    path: "M0 0L{at(0, length, -spread)}A{length} {length} 0 0 1 {at(0, length, spread)}Z",
+    outline: :ornament(
+      "M0 0L{at(0, length, -spread)}A{length} {length} 0 0 1 {at(0, length, spread)}Z"
+    ),
     fill: Ink.scarlet.color,
   }
 
   stripes = evenly_spaced(slots).map(angle => Layer { angle, shapes: [stripe] })
-  pin = Layer { shapes: [Shape { path: circle(700), fill: Ink.soot.color }] }
+  pin = Layer { shapes: [Shape { outline: :ornament(circle(700)), fill: Ink.soot.color }] }
   [edged_plate(radius, Ink.ivory.color)] + stripes + [edged_plate(5000, Ink.gold.color), pin]
 }
 

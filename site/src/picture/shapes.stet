@@ -1,12 +1,41 @@
-// Flat shapes, with outlines in SVG's notation, which a canvas and an SVG file can both draw.
+// Flat shapes, which a canvas and an SVG file can both draw.
 import ../rules/drawing { Ink, Stroke }
+import ../rules/fit { Length }
 
-pub data Shape { path: Text, fill: Literal? = none, stroke: Literal? = none, width: Int = 0 }
+pub type Pair = (Length, Length)
+
+// A quadratic curve, which goes on from the one before. It heads for `corner`, and turns to `end`.
+pub data Bend { corner: Pair, end: Pair }
+
+// The maker's ink is kept as numbers, so that claims can say where it goes. The disc's own
+// ornaments are written straight in SVG's notation.
+pub type Outline =
+  | blank
+  | dot(center: Pair, radius: Int)
+  | curve(start: Pair, bends: List<Bend>, is_closed: Bool)
+  | ornament(path: Text)
+
+pub data Shape { outline: Outline, fill: Literal? = none, stroke: Literal? = none, width: Int = 0 }
 
 // Shapes that are turned about the origin together. The angle is in ticks.
 pub data Layer { angle: Int = 0, shapes: List<Shape> }
 
-type Pair = (Int, Int)
+// The outline in SVG's notation.
+pub fn Shape.path(self) -> Text {
+  match @outline {
+    :blank => ""
+    :dot((x, y), radius) => circle(radius, x: x, y: y)
+    :curve(start, bends, is_closed) => {
+      var path = "M{start.0} {start.1}"
+      for bend in bends {
+        path.add("Q{bend.corner.0} {bend.corner.1} {bend.end.0} {bend.end.1}")
+      }
+
+      if is_closed { path + "Z" } else { path }
+    }
+    :ornament(path) => path
+  }
+}
 
 pub fn circle(radius: Int, x: Int = 0, y: Int = 0) -> Text {
   half = "A{radius} {radius} 0 0 0"
@@ -15,41 +44,81 @@ pub fn circle(radius: Int, x: Int = 0, y: Int = 0) -> Text {
 
 // A stroke at the size that it has on the pad.
 pub fn of_stroke(stroke: Stroke) -> Shape {
-  inked(stroke.points.map(p => (Int(p.x), Int(p.y))), stroke.ink, stroke.width, stroke.is_filled)
+  points: List<Pair> = stroke.points.map(point => (point.x, point.y))
+  inked(points, stroke.ink, stroke.width, stroke.is_filled)
 }
 
 pub fn inked(points: [Pair], ink: Ink, width: Int, is_filled: Bool) -> Shape {
-  (x, y) = points.first() else return Shape { path: "" }
+  claim never panics
+  claim result.traces(points, ink, width, is_filled)
+
+  first = points.first() else return Shape { outline: :blank }
 
   // Some browsers leave out a line that has no length, so a dot is a circle.
-  if points.all(point => point == (x, y)) {
-    Shape { path: circle(width / 2, x: x, y: y), fill: ink.color }
+  if points.all(point => point == first) {
+    Shape { outline: :dot(first, width / 2), fill: ink.color }
   } else if is_filled {
-    Shape { path: closed_curve(points), fill: ink.color, stroke: Ink.soot.color, width }
+    Shape { outline: closed_curve(points), fill: ink.color, stroke: Ink.soot.color, width }
   } else {
-    Shape { path: open_curve(points), stroke: ink.color, width }
+    Shape { outline: open_curve(points), stroke: ink.color, width }
   }
+}
+
+// Whether a shape is the line through these points, in this ink and this width. It has a bend at
+// each point in turn, and each bend ends halfway to the next.
+pub spec fn Shape.traces(self, points: [Pair], ink: Ink, width: Int, is_filled: Bool) -> Bool {
+  last = points.size - 1
+  match @outline {
+    :blank => points.size == 0
+    :dot(center, radius) => points.size > 0
+      and points.all(point => point == center)
+      and radius == width / 2
+      and @fill == some(ink.color)
+      and @stroke is none
+    :curve(start, bends, is_closed) => bends.size == points.size > 0
+      and (every i in 0..=last { bends[i].corner == points[i] })
+      and (every i in 0..last { is_halfway(bends[i].end, points[i], points[i + 1]) })
+      and is_closed == is_filled
+      and @width == width
+      and if is_filled {
+        is_halfway(start, points[last], points[0])
+          and bends[last].end == start
+          and @fill == some(ink.color)
+          and @stroke == some(Ink.soot.color)
+      } else {
+        start == points[0]
+          and bends[last].end == points[last]
+          and @fill is none
+          and @stroke == some(ink.color)
+      }
+    :ornament(_) => false
+  }
+}
+
+// Half a unit may be lost in rounding.
+pub spec fn is_halfway(middle: Pair, a: Pair, b: Pair) -> Bool {
+  middle.0 == (a.0 + b.0) / 2 and middle.1 == (a.1 + b.1) / 2
 }
 
 // These curves smooth a line by cutting its corners. They never swing outside its points, as a
 // curve through them would, so a stroke that has been fitted to its slice stays there.
-fn open_curve(points: [Pair]) -> Text {
-  var path = "M{points[0].0} {points[0].1}"
-  for i, point in points { path.add(bend(point, points.get(i + 1) else point)) }
-  path
+fn open_curve(points: [Pair]) -> Outline {
+  bends = List.filled_by(points.size, i => bend(points[i], points[min(i + 1, points.size - 1)]))
+  :curve(points[0], bends, false)
 }
 
-fn closed_curve(points: [Pair]) -> Text {
-  var path = "M{midpoint(points[points.size - 1], points[0])}"
-  for i, point in points { path.add(bend(point, points[(i + 1) % points.size])) }
-  path + "Z"
+fn closed_curve(points: [Pair]) -> Outline {
+  bends = List.filled_by(points.size, i => bend(points[i], points.get(i + 1) else points[0]))
+  :curve(bends[points.size - 1].end, bends, true)
 }
 
-fn bend(corner: Pair, next: Pair) -> Text { "Q{corner.0} {corner.1} {midpoint(corner, next)}" }
+fn bend(corner: Pair, next: Pair) -> Bend {
+  Bend { corner, end: ((corner.0 + next.0) / 2, (corner.1 + next.1) / 2) }
+}
 
-fn midpoint(a: Pair, b: Pair) -> Text { "{(a.0 + b.0) / 2} {(a.1 + b.1) / 2}" }
+const turn: List<Pair> = [(0, 0), (8, 0), (8, 8)]
 
-expect open_curve([(0, 0), (8, 0), (8, 8)]) == "M0 0Q0 0 4 0Q8 0 8 4Q8 8 8 8"
-expect closed_curve([(0, 0), (8, 0), (8, 8)]) == "M4 4Q0 0 4 0Q8 0 8 4Q8 8 4 4Z"
-expect inked([(5, 5), (5, 5)], :gold, 4, false).path == "M3 5A2 2 0 0 0 7 5A2 2 0 0 0 3 5Z"
-expect inked([], :gold, 4, true).path == ""
+expect inked(turn, :gold, 4, false).path() == "M0 0Q0 0 4 0Q8 0 8 4Q8 8 8 8"
+expect inked(turn, :gold, 4, true).path() == "M4 4Q0 0 4 0Q8 0 8 4Q8 8 4 4Z"
+expect inked([(5, 5), (5, 5)], :gold, 4, false).path() == "M3 5A2 2 0 0 0 7 5A2 2 0 0 0 3 5Z"
+expect inked([], :gold, 4, true).path() == ""

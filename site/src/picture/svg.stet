@@ -25,5 +25,5 @@ pub fn svg_file(disc: Disc) -> Text {
 // Nothing here needs escaping, since a shape has only numbers and the page's own colors.
 fn path_element(shape: Shape) -> Text {
   (fill, stroke) = (shape.fill else "none", shape.stroke else "none")
-  "<path d='{shape.path}' fill='{fill}' stroke='{stroke}' stroke-width='{shape.width}'/>\n"
+  "<path d='{shape.path()}' fill='{fill}' stroke='{stroke}' stroke-width='{shape.width}'/>\n"
 }
