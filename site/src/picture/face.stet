@@ -3,33 +3,119 @@
 import ../rules/angles { evenly_spaced, full_turn, radians }
 import ../rules/disc { Disc }
 import ../rules/drawing { Ink }
-import ../rules/drift { Slots }
+import ../rules/drift { Slots, closest_copies }
 import ../rules/engraving { Mark, engrave, pole, ring_slice }
+import ../rules/fit { RingSlice }
 import ../rules/layout { band, disc_radius, slot_bottom, slot_width }
+import ./room { has_room, room_halfway, stays_in }
 import ./shapes { Layer, Pair, Shape, circle }
 
 const rim_color: Literal = "#7c1d22"
 
 pub fn face(disc: Disc) -> List<Layer> {
+  // Every copy of every ring is on it.
+  claim every index in 0..disc.rings.size {
+    every layer in copies(disc, index) { result.has(layer) }
+  }
+
+  // Apart from those, it has only the disc's own ornaments.
+  claim every layer in result {
+    is_ornamental(layer) or any index in 0..disc.rings.size { copies(disc, index).has(layer) }
+  }
+
   var layers = rim(disc.slots)
-  for index in 0..disc.rings.size { layers.append(ring(disc, index)) }
+  for index, ring in disc.rings {
+    invariant every done in 0..index {
+      every layer in copies(disc, done) { layers.has(layer) }
+    }
+
+    invariant every layer in layers {
+      is_ornamental(layer) or any done in 0..index { copies(disc, done).has(layer) }
+    }
+
+    layers.push(edged_plate(ring_slice(disc, index).band.outer, ring.tint.color))
+    layers.append(copies(disc, index))
+  }
+
   layers + canopy(disc.slots, band(disc.rings.size, disc.rings.size - 1).inner)
 }
 
-fn ring(disc: Disc, index: Int) -> List<Layer> {
+spec fn is_ornamental(layer: Layer) -> Bool {
+  layer.shapes.all(shape => shape.outline is :ornament(_))
+}
+
+// A layer for each copy on a ring, with its pole behind it if it has one.
+fn copies(disc: Disc, index: Int) -> List<Layer> {
+  require 0 <= index < disc.rings.size
+
+  claim never panics
+  claim result.size == closest_copies(disc.slots, disc.rings[index].drift)
+  claim every i, layer in result { layer.angle * result.size == -i * full_turn }
+  claim every layer in result {
+    layer.shapes.all(shape => stays_in(shape, ring_slice(disc, index)))
+  }
+
+  // Each layer has all of its figure's marks, in order.
+  spec behind = if disc.rings[index].has_pole { 1 } else { 0 }
+  claim every i, figure in engrave(disc, index) {
+    result[i].shapes.size == behind + figure.marks.size
+      and every j, mark in figure.marks { shows(result[i].shapes[behind + j], mark) }
+  }
+
   slice = ring_slice(disc, index)
   poles: List<Mark> = if disc.rings[index].has_pole { [pole(slice)] } else { [] }
-  figures = engrave(disc, index).map(figure => Layer {
+  engrave(disc, index).map(figure => Layer {
     angle: figure.angle,
-    shapes: poles.map(shape_of) + figure.marks.map(shape_of),
+    shapes: shapes_of(poles, slice) + shapes_of(figure.marks, slice),
   })
+}
 
-  [edged_plate(slice.band.outer, disc.rings[index].tint.color)] + figures
+// Whether a shape is this mark, in the picture's coordinates.
+spec fn shows(shape: Shape, mark: Mark) -> Bool {
+  shape.traces(
+    mark.spots.map(spot => (spot.across, -spot.out)),
+    mark.ink,
+    2 * mark.reach,
+    mark.is_filled,
+  )
+}
+
+fn shapes_of(marks: [Mark], slice: RingSlice) -> List<Shape> {
+  proved require marks.all(mark => mark.is_inside(slice))
+
+  claim result.size == marks.size
+  claim every i, shape in result { shows(shape, marks[i]) and stays_in(shape, slice) }
+
+  made = marks.map(shape_of)
+  prove every i, shape in made { stays_in(shape, slice) } by {
+    shown_inside(shape, marks[i], slice)
+  }
+
+  made
 }
 
 fn shape_of(mark: Mark) -> Shape {
+  claim shows(result, mark)
+
   points: List<Pair> = mark.spots.map(spot => (spot.across, -spot.out))
   shapes.inked(points, mark.ink, 2 * mark.reach, mark.is_filled)
+}
+
+proof fn shown_inside(shape: Shape, mark: Mark, slice: RingSlice) {
+  require shows(shape, mark), mark.is_inside(slice)
+
+  claim stays_in(shape, slice)
+
+  if shape.outline is :curve(start, bends, is_closed) {
+    prove every i, bend in bends {
+      has_room(slice, bend.corner.0, bend.corner.1, mark.reach, 1)
+        and has_room(slice, bend.end.0, bend.end.1, mark.reach, 1)
+    } by {
+      next = if i + 1 < bends.size { i + 1 } else if is_closed { 0 } else { i }
+      room_halfway(slice, mark.spots[i], mark.spots[i], mark.reach, bend.corner)
+      room_halfway(slice, mark.spots[i], mark.spots[next], mark.reach, bend.end)
+    }
+  }
 }
 
 // The edge is inside the radius, so that it covers nothing of the ring outside.
@@ -49,6 +135,8 @@ fn edged_plate(radius: Int, color: Literal) -> Layer {
 // The ornaments here and on the canopy are repeated once for each slot, so they seem to stand still
 // while the animals race past.
 fn rim(slots: Slots) -> List<Layer> {
+  claim result.all(is_ornamental)
+
   card = Layer { shapes: [Shape { outline: :ornament(scissor_line(slots)), fill: rim_color }] }
   lamps: List<Shape> = [
     lamp(full_turn / slots * 3 / 10, 900, :ivory),
@@ -81,11 +169,13 @@ fn scissor_line(slots: Slots) -> Text {
 
 // The striped hub, with a dot for the pin.
 fn canopy(slots: Slots, radius: Int) -> List<Layer> {
+  claim result.all(is_ornamental)
+
   length = radius - 400
-  spread = full_turn / slots / 4
+  half_angle = full_turn / slots / 4
   stripe = Shape {
     outline: :ornament(
-      "M0 0L{at(0, length, -spread)}A{length} {length} 0 0 1 {at(0, length, spread)}Z"
+      "M0 0L{at(0, length, -half_angle)}A{length} {length} 0 0 1 {at(0, length, half_angle)}Z"
     ),
     fill: Ink.scarlet.color,
   }

@@ -75,6 +75,7 @@ pub spec fn Shape.traces(self, points: [Pair], ink: Ink, width: Int, is_filled: 
       and radius == width / 2
       and @fill == some(ink.color)
       and @stroke is none
+      and @width == 0
     :curve(start, bends, is_closed) => bends.size == points.size > 0
       and (every i in 0..=last { bends[i].corner == points[i] })
       and (every i in 0..last { is_halfway(bends[i].end, points[i], points[i + 1]) })

@@ -45,6 +45,7 @@ pub fn fitted_poses(disc: Disc, index: Int) -> FittedPoses {
 pub fn engrave(disc: Disc, index: Int) -> List<Figure> {
   require 0 <= index < disc.rings.size
 
+  claim never panics
   claim result.size == closest_copies(disc.slots, disc.rings[index].drift)
   claim every i, figure in result { figure.angle * result.size == -i * full_turn }
   claim every figure in result {
