@@ -1,15 +1,29 @@
 // Helps page tests to work the controls and read the canvases.
+import json
 import test_tabs { BrowserTab, TestColor, css, open_blank_tab, role, wait }
-import ./rules/disc { Tint }
+import ./picture/ruler { Place }
+import ./rules/disc { Disc, Tint }
 import ./rules/drawing { Ink }
 
 pub const mirror = role(:img, "The disc in the mirror")
+pub const paper = role(:img, "The disc on paper")
 pub const pad = role(:img, "The slice to draw on")
 
 // Opens the page with the disc held at its first flash.
 pub fn open_still() -> BrowserTab {
   tab = open_blank_tab()
   tab.set_reduced_motion(true)
+  tab.visit("/")
+  wait(50ms)
+  tab
+}
+
+// Opens the page at a saved disc, on a screen that's sharp enough to show a quarter of a millimeter.
+pub fn open_sharp(disc: Disc) -> BrowserTab {
+  tab = open_blank_tab()
+  tab.set_reduced_motion(true)
+  tab.resize(1280, 900, pixel_ratio: 2.0)
+  tab.store(:local, "disc", json.encode(disc))
   tab.visit("/")
   wait(50ms)
   tab
@@ -36,6 +50,12 @@ pub fn color(tab: BrowserTab, target: Str, x: F64, y: F64) -> Text {
   paints = Ink.all.map(ink => (ink.name, ink.color)) + Tint.all.map(tint => (tint.name, tint.color))
   nearest = paints.min_by(paint => difference(found, paint.1)) else panic("there are no paints")
   if difference(found, nearest.1) < 70 { nearest.0 } else { "mixed" }
+}
+
+// Whether a canvas has just this color, or "clear", at a place on the disc. `width` is the canvas's.
+pub fn has_color(tab: BrowserTab, target: Str, width: F64, at: Place, wanted: Str) -> Bool {
+  found = tab.color_at(target, (at.x / 180.0 + 0.5) * width, (at.y / 180.0 + 0.5) * width)
+  if wanted == "clear" { found.a < 8 } else { found.a > 247 and difference(found, wanted) < 16 }
 }
 
 fn difference(found: TestColor, hex: Str) -> Int {

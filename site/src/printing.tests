@@ -1,9 +1,7 @@
 import test_tabs { BrowserTab, css, role }
-import ./looking { color_on_disc, has_poles, mirror, open_still, patches, slide }
+import ./looking { color_on_disc, has_poles, mirror, open_still, paper, patches, slide }
 
 with test_tabs
-
-const paper = role(:img, "The disc on paper")
 
 test "the sheet has the slots and the copies that were chosen" {
   set_time_limit(120s)
