@@ -18,7 +18,8 @@ pub fn open_still() -> BrowserTab {
   tab
 }
 
-// Opens the page at a saved disc, on a screen that's sharp enough to show a quarter of a millimeter.
+// Opens the page at a saved disc, on a screen that's sharp enough to show a quarter of a
+// millimeter.
 pub fn open_sharp(disc: Disc) -> BrowserTab {
   tab = open_blank_tab()
   tab.set_reduced_motion(true)
@@ -52,7 +53,8 @@ pub fn color(tab: BrowserTab, target: Str, x: F64, y: F64) -> Text {
   if difference(found, nearest.1) < 70 { nearest.0 } else { "mixed" }
 }
 
-// Whether a canvas has just this color, or "clear", at a place on the disc. `width` is the canvas's.
+// Whether a canvas has just this color, or "clear", at a place on the disc. `width` is the
+// canvas's.
 pub fn has_color(tab: BrowserTab, target: Str, width: F64, at: Place, wanted: Str) -> Bool {
   found = tab.color_at(target, (at.x / 180.0 + 0.5) * width, (at.y / 180.0 + 0.5) * width)
   if wanted == "clear" { found.a < 8 } else { found.a > 247 and difference(found, wanted) < 16 }

@@ -112,7 +112,6 @@ proof fn shown_inside(shape: Shape, mark: Mark, slice: RingSlice) {
         and has_room(slice, bend.end.0, bend.end.1, mark.reach, 1)
     } by {
       next = if i + 1 < bends.size { i + 1 } else if is_closed { 0 } else { i }
-      room_halfway(slice, mark.spots[i], mark.spots[i], mark.reach, bend.corner)
       room_halfway(slice, mark.spots[i], mark.spots[next], mark.reach, bend.end)
     }
   }

@@ -156,14 +156,6 @@ proof fn room_scales(slice: RingSlice, x: Int, y: Int, reach: Int, weight: Int) 
   require has_room(slice, x, y, reach, 1), weight >= 0
 
   claim has_room(slice, weight * x, weight * y, reach * weight, weight)
-
-  if weight > 0 {
-    side = x.abs() + reach
-    prove (weight * x).abs() + reach * weight == side * weight
-    distance_scales(side, reach - y, slice.band.outer, weight)
-    mul_monotonic(10 * side * slice.copies, 31 * (-y - reach), weight)
-    mul_monotonic(slice.band.inner, -y - reach, weight)
-  }
 }
 
 // The room in a slice is convex.
@@ -194,7 +186,6 @@ proof fn rooms_add(
     top1 + top2,
     slice.band.outer * (parts1 + parts2),
   )
-  mul_monotonic(side, side1 + side2, slice.copies)
 }
 
 proof fn room_is_harmless(
@@ -214,9 +205,6 @@ proof fn room_is_harmless(
 
   if (x - at_x).abs() <= reach and (y - at_y).abs() <= reach {
     nearer_is_within(x, y, at_x.abs() + reach, reach - at_y, slice.band.outer * parts)
-    mul_monotonic(x.abs(), at_x.abs() + reach, slice.copies)
-    mul_monotonic(slice.band.outer, 77_000, parts)
-    nearer_is_within(0, slice.band.outer * parts, 0, 77_000 * parts, 77_000 * parts)
     nearer_is_within(0, slice.band.inner * parts, 0, -y, -y)
   }
 }
@@ -232,8 +220,8 @@ pub proof fn room_halfway(slice: RingSlice, a: Spot, b: Spot, reach: Reach, midd
   (side_a, top_a) = (a.across.abs() + reach, a.out + reach)
   (side_b, top_b) = (b.across.abs() + reach, b.out + reach)
   (side, top) = (middle.0.abs() + reach, reach - middle.1)
+
+  // The middle is no further out than the mean of the two ends.
   distances_add(side_a, top_a, slice.band.outer, side_b, top_b, slice.band.outer)
   nearer_is_within(side * 2, top * 2, side_a + side_b, top_a + top_b, slice.band.outer * 2)
-  distance_scales(side, top, slice.band.outer, 2)
-  mul_monotonic(side * 2, side_a + side_b, slice.copies)
 }

@@ -63,11 +63,11 @@ proof fn smaller_point_fits(fitting: Fitting, scale: Scale, stroke: Stroke, poin
   claim smaller.slice.holds(smaller.place(point), smaller.reach(stroke))
 
   spec (dx, dy) = (point.x - fitting.center.x, point.y - fitting.center.y)
+
+  // These are the side, the bottom and the top of the ink.
   edge_moves_in(dx.abs(), stroke.width, scale, fitting.scale)
   edge_moves_in(dy, stroke.width, scale, fitting.scale)
   edge_moves_in(-dy, stroke.width, scale, fitting.scale)
-  prove smaller.place(point).across.abs() == dx.abs() * scale
-  prove fitting.place(point).across.abs() == dx.abs() * fitting.scale
   between_fits(
     fitting.slice,
     smaller.place(point),
@@ -114,7 +114,6 @@ proof fn between_fits(
     mul_monotonic(side * large, far_side * small + 100 * rest, slice.copies)
     mul_monotonic(far_side * slice.copies, 3 * far_bottom, small)
     mul_monotonic(100 * slice.copies, 3 * (middle - 100), rest)
-    prove side * slice.copies * large <= 3 * bottom * large
   }
 
   prove is_within(side, top, outer) by {
