@@ -76,3 +76,16 @@ test "the mirror shows a drawing the same way round as the pad does" {
   expect color_on_disc(tab, mirror, 72.5, 4.6) == "scarlet"
   expect color_on_disc(tab, mirror, 61.0, -5.5) == "leaf"
 }
+
+test "the note and the pad's slice are those of the selected ring" {
+  tab = open_still()
+  tab.click("Edit Tortoise")
+  tab.click("Clear")
+  expect tab.texts(css(".fit")) == ["Fits as drawn"]
+
+  // Halfway up, the tortoise's slice reaches 180 units to each side, and the horse's 283.
+  expect color_on_pad(tab, 170, 0) == "rose" and color_on_pad(tab, 190, 0) != "rose"
+  tab.click("Edit Horse")
+  expect tab.texts(css(".fit"))[0].starts_with("Shrunk to")
+  expect color_on_pad(tab, 273, 0) == "sky" and color_on_pad(tab, 293, 0) != "sky"
+}

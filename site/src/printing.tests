@@ -1,4 +1,4 @@
-import test_tabs { BrowserTab, css, role }
+import test_tabs { BrowserTab, css, role, wait }
 import ./looking { color_on_disc, has_poles, mirror, open_still, paper, patches, slide }
 
 with test_tabs
@@ -54,6 +54,14 @@ test "a printout has just the latest disc, 180 mm across, with or without the di
   expect (box.width * 25.4 / 96.0).is_near(180.0, 0.1) and box.height == box.width
   expect has_poles(tab, paper, 15)
   expect not tab.is_visible(mirror) and not tab.is_visible(role(:button))
+}
+
+test "the open dialog follows a change that's made in another tab" {
+  (tab, other) = (open_still(), open_still())
+  tab.click("Print the disc")
+  slide(other, "Drift of Horse", 72)
+  wait(100ms)
+  expect has_poles(tab, paper, 15)
 }
 
 test "the SVG file is life size and reversed, and has every copy" {

@@ -2,16 +2,19 @@
 import test_tabs { BrowserTab }
 import ../looking { color_on_pad, has_color, mirror, open_sharp, paper }
 import ../rules/disc { Animal, Disc, Ring, Tint }
-import ../rules/drawing { Ink }
+import ../rules/drawing { Ink, Stroke }
 import ../rules/sketches { line }
 import ./ruler { Place }
 
 with test_tabs
 
+fn open_drawing(stroke: Stroke) -> BrowserTab {
+  open_sharp(Disc(12, Ring { tint: :sky, animal: Animal { drawing: [stroke] } }))
+}
+
 // A bracket with two ends and a sharp corner. Its ink reaches 30 units from its line.
 fn open_bracket() -> BrowserTab {
-  bracket = line([(-100, -100), (100, -100), (100, -100), (100, 100)], ink: :leaf, width: 60)
-  open_sharp(Disc(12, Ring { tint: :sky, animal: Animal { drawing: [bracket] } }))
+  open_drawing(line([(-100, -100), (100, -100), (100, -100), (100, 100)], ink: :leaf, width: 60))
 }
 
 // Places on the pad, just inside the ink and just outside it: at a side, at an end and at the
@@ -20,14 +23,13 @@ const inside: List<(Int, Int)> = [(0, -124), (-124, -100), (-117, -117), (117, -
 const outside: List<(Int, Int)> = [(0, -136), (-136, -100), (-126, -126), (126, -126)]
 
 // A lone ring's middle is 62.5 mm out, and a unit of the pad is 0.08 mm on it.
-fn expect_round(tab: BrowserTab, target: Str, forward: F64) {
+fn is_painted(tab: BrowserTab, target: Str, places: [(Int, Int)], color: Str) -> Bool {
   width = tab.bounding_box(target).width
-  for (places, color) in [(inside, Ink.leaf.color), (outside, Tint.sky.color)] {
-    for (x, y) in places {
-      at = Place { x: forward * 0.08 * F64(x), y: 0.08 * F64(y) - 62.5 }
-      expect has_color(tab, target, width, at, color)
-    }
-  }
+  forward = if target == paper { -1.0 } else { 1.0 }
+  places.all(((x, y)) => {
+    at = Place { x: forward * 0.08 * F64(x), y: 0.08 * F64(y) - 62.5 }
+    has_color(tab, target, width, at, color)
+  })
 }
 
 test "the pen is round and of its real width on the pad" {
@@ -36,10 +38,19 @@ test "the pen is round and of its real width on the pad" {
   expect outside.all(((x, y)) => color_on_pad(tab, x, y) == "sky")
 }
 
-test "so it is in the mirror" { expect_round(open_bracket(), mirror, 1.0) }
+test "so it is in the mirror, and on paper" {
+  (tab, target) = (open_bracket(), each(mirror, paper))
+  tab.set_printing(target == paper)
+  expect is_painted(tab, target, inside, Ink.leaf.color)
+  expect is_painted(tab, target, outside, Tint.sky.color)
+}
 
-test "so it is on paper, where the drawing is reversed" {
-  tab = open_bracket()
-  tab.set_printing(true)
-  expect_round(tab, paper, -1.0)
+test "a shape that's drawn round twice has no hole, and its outline has its real width" {
+  corners = [(-100, -100), (100, -100), (100, 100), (-100, 100)].flat_map(it => [it, it])
+  square = Stroke { ..line(corners + corners, ink: :leaf, width: 60), is_filled: true }
+  (tab, target) = (open_drawing(square), each(mirror, paper))
+  tab.set_printing(target == paper)
+  expect is_painted(tab, target, [(0, 0), (0, -64)], Ink.leaf.color)
+  expect is_painted(tab, target, inside + [(0, -76)], Ink.soot.color)
+  expect is_painted(tab, target, outside, Tint.sky.color)
 }

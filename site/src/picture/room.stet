@@ -50,8 +50,7 @@ pub spec fn is_harmless(slice: RingSlice, x: Int, y: Int, parts: Int) -> Bool {
   is_clear_of_slots = is_within(x, y, 77_000 * parts)
   is_in_its_ring = inner * inner <= squared <= outer * outer
 
-  // It's less than 3.1 / copies radians from its slice's center line, and the sides are at pi /
-  // copies.
+  // It's within 3.1 / copies radians of the center line, and the sides are at pi / copies.
   is_clear_of_neighbors = y < 0 and 10 * x.abs() * slice.copies <= 31 * -y
 
   is_clear_of_slots and is_in_its_ring and is_clear_of_neighbors

@@ -140,3 +140,11 @@ test "any number of slots are evenly spaced, 3 mm wide and 11 mm deep, with noth
     expect sample(pieces, Place.polar(89.9, degrees + 180.0 / F64(slots))).color != "clear"
   }
 }
+
+test "the dot for the pin is at the very center" {
+  pieces = read_svg(svg_file(stable.first_disc()))
+  for degrees in [0.0, 120.0, 240.0] {
+    expect sample(pieces, Place.polar(0.65, degrees)).color == Ink.soot.color
+    expect sample(pieces, Place.polar(0.75, degrees)).color == Ink.gold.color
+  }
+}
