@@ -32,7 +32,11 @@ pub fn open_sharp(disc: Disc) -> BrowserTab {
 
 // The pixel that's this far from the center of the disc, and this far clockwise from the top.
 pub fn pixel(tab: BrowserTab, target: Str, millimeters: F64, degrees: F64) -> (F64, F64) {
-  half = tab.bounding_box(target).width / 2.0
+  pixel_across(tab.bounding_box(target).width, millimeters, degrees)
+}
+
+fn pixel_across(width: F64, millimeters: F64, degrees: F64) -> (F64, F64) {
+  half = width / 2.0
   radius = half * millimeters / 90.0
   (half + radius * degrees.to_radians().sin(), half - radius * degrees.to_radians().cos())
 }
@@ -67,8 +71,12 @@ fn difference(found: TestColor, hex: Str) -> Int {
 
 // The angles at which patches of a color begin, going once round a circle.
 pub fn patches(tab: BrowserTab, target: Str, millimeters: F64, wanted: Str) -> List<Int> {
-  found =
-    List.filled_by(360, angle => color_on_disc(tab, target, millimeters, F64(angle)) == wanted)
+  width = tab.bounding_box(target).width
+  found = List.filled_by(360, angle => {
+    (x, y) = pixel_across(width, millimeters, F64(angle))
+    color(tab, target, x, y) == wanted
+  })
+
   List
     .filled_by(360, angle => angle)
     .filter(angle => found[angle] and not found[(angle + 359) % 360])
