@@ -33,3 +33,18 @@ test "any other file is refused, and the disc stays" {
   tab.type("Open a saved disc", "other.json")
   expect tab.is_visible("That file isn't a disc that was saved here.") and tab.is_disabled("Undo")
 }
+
+fn file_with_dot(x: Int, width: Int) -> Text {
+  stroke =
+    `{"ink":"leaf","is_filled":false,"points":[{"y":0,"x":` + "{x}" + `}],"width":` + "{width}"
+  `{"slots":12,"rings":[{"tint":"sky","animal":{"drawing":[` + stroke + `}]}}]}`
+}
+
+test "a file's drawing has to be within the limits that the fitting was proved for" {
+  tab = open_still()
+  (x, width, is_allowed) = each((1000, 60, true), (1001, 60, false), (1000, 61, false))
+  tab.add_file("dot.json", "application/json", file_with_dot(x, width).bytes)
+  tab.type("Open a saved disc", "dot.json")
+  expect tab.is_visible("That file isn't a disc that was saved here.") != is_allowed
+  expect copies(tab).size == if is_allowed { 1 } else { 3 }
+}

@@ -16,17 +16,30 @@ pub data Spot { across: Length, out: Length }
 // One copy's share of a ring.
 pub data RingSlice { band: Band, copies: Copies }
 
-// Whether the slice holds all the ink within `reach` of a spot. The space that this allows is
-// convex, so it also holds any line or fill between spots that pass.
+// Whether the slice holds all the ink within `reach` of a spot. picture/room.stet proves that it
+// then holds the curves and fills between such spots too.
 pub fn RingSlice.holds(self, spot: Spot, reach: Reach) -> Bool {
+  // It refuses a spot only if some of the square round it is outside.
+  claim result == every x in spot.across - reach..=spot.across + reach {
+    every y in spot.out - reach..=spot.out + reach { @has_speck(x, y) }
+  }
+
   side = spot.across.abs() + reach
   bottom = spot.out - reach
   top = spot.out + reach
 
-  // The slice's sides slope by tan(pi / copies), which is a little more than 3 / copies.
+  // These two corners settle it.
+  spec far_x = if spot.across < 0 { -side } else { side }
+  prove if @has_speck(far_x, bottom) and @has_speck(far_x, top) { side * @copies <= 3 * bottom }
+
   bottom >= @band.inner
     and side * side + top * top <= @band.outer * @band.outer
     and side * @copies <= 3 * bottom
+}
+
+// The slice's sides slope by tan(pi / copies), which is a little more than 3 / copies.
+pub spec fn RingSlice.has_speck(self, x: Int, y: Int) -> Bool {
+  y >= @band.inner and x * x + y * y <= @band.outer * @band.outer and x.abs() * @copies <= 3 * y
 }
 
 // Micrometers on the disc for each unit of the pad.
@@ -70,7 +83,15 @@ pub fn Fitting.holds_pose(self, pose: [Stroke]) -> Bool {
   pose.all(stroke => stroke.points.all(point => @slice.holds(@place(point), @reach(stroke))))
 }
 
-pub fn Fitting.holds(self, poses: [Drawing]) -> Bool { poses.all(pose => @holds_pose(pose)) }
+pub fn Fitting.holds(self, poses: [Drawing]) -> Bool {
+  claim result == every pose in poses {
+    every stroke in pose {
+      every point in stroke.points { @slice.holds(@place(point), @reach(stroke)) }
+    }
+  }
+
+  poses.all(pose => @holds_pose(pose))
+}
 
 pub fn fit(poses: [Drawing], slice: RingSlice) -> Fitting {
   claim result.slice == slice and result.holds(poses)
