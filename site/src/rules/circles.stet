@@ -10,9 +10,10 @@ pub proof fn distances_add(x1: Int, y1: Int, r1: Int, x2: Int, y2: Int, r2: Int)
 
   claim is_within(x1 + x2, y1 + y2, r1 + r2)
 
-  // By Lagrange's identity, the dot product is at most the product of the two lengths.
   spec dot = x1 * x2 + y1 * y2
   spec cross = x1 * y2 - y1 * x2
+
+  // By Lagrange's identity, the dot product is at most the product of the two lengths.
   prove dot * dot + cross * cross == (x1 * x1 + y1 * y1) * (x2 * x2 + y2 * y2)
   mul_monotonic(x1 * x1 + y1 * y1, r1 * r1, x2 * x2 + y2 * y2)
   mul_monotonic(x2 * x2 + y2 * y2, r2 * r2, r1 * r1)

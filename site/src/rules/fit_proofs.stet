@@ -64,10 +64,9 @@ proof fn smaller_point_fits(fitting: Fitting, scale: Scale, stroke: Stroke, poin
 
   spec (dx, dy) = (point.x - fitting.center.x, point.y - fitting.center.y)
 
-  // These are the side, the bottom and the top of the ink.
-  edge_moves_in(dx.abs(), stroke.width, scale, fitting.scale)
-  edge_moves_in(dy, stroke.width, scale, fitting.scale)
-  edge_moves_in(-dy, stroke.width, scale, fitting.scale)
+  edge_moves_in(dx.abs(), stroke.width, scale, fitting.scale)  // The ink's side.
+  edge_moves_in(dy, stroke.width, scale, fitting.scale)        // Its bottom.
+  edge_moves_in(-dy, stroke.width, scale, fitting.scale)       // Its top.
   between_fits(
     fitting.slice,
     smaller.place(point),
@@ -113,7 +112,6 @@ proof fn between_fits(
   prove side * slice.copies <= 3 * bottom by {
     mul_monotonic(side * large, far_side * small + 100 * rest, slice.copies)
     mul_monotonic(far_side * slice.copies, 3 * far_bottom, small)
-    mul_monotonic(100 * slice.copies, 3 * (middle - 100), rest)
   }
 
   prove is_within(side, top, outer) by {
