@@ -117,3 +117,10 @@ test "with a detailed drawing, the pad keeps up and the mirror follows at a paus
   wait(250ms)
   expect color_on_disc(tab, mirror, 62.5, 0.0) == "scarlet"
 }
+
+test "the stroke that follows naming an animal is drawn to its end" {
+  tab = open_still()
+  tab.type("Name", "Dobbin")
+  draw(tab, [(220, 0), (220, 60), (220, 120)])
+  expect color_on_pad(tab, 220, 100) == "scarlet" and tab.is_visible("Edit Dobbin")
+}
