@@ -1,27 +1,15 @@
-import test_tabs { BrowserTab, css }
-import ./looking { copies, has_poles, mirror, open_still, pixel }
+import test_tabs { css }
+import ./looking { copies, drag, has_poles, mirror, open_still, pixel, point_on_mirror }
 
 with test_tabs
 
-fn point(tab: BrowserTab, millimeters: F64, degrees: F64) {
-  (x, y) = pixel(tab, mirror, millimeters, degrees)
-  tab.point_at(mirror, x, y)
-}
-
-fn drag(tab: BrowserTab, millimeters: F64, angles: [F64]) {
-  point(tab, millimeters, angles[0])
-  tab.pointer_down()
-  for degrees in angles[1..] { point(tab, millimeters, degrees) }
-  tab.pointer_up()
-}
-
 test "a dragged ring changes as it goes, and the whole drag is one step" {
   tab = open_still()
-  point(tab, 66.0, 0.0)
+  point_on_mirror(tab, 66.0, 0.0)
   tab.pointer_down()
-  point(tab, 66.0, 22.0)
+  point_on_mirror(tab, 66.0, 22.0)
   expect tab.texts(css(".stop.chosen")) == ["14"] and has_poles(tab, mirror, 14)
-  point(tab, 66.0, 44.0)
+  point_on_mirror(tab, 66.0, 44.0)
   tab.pointer_up()
   expect tab.value("Drift of Horse") == "72" and copies(tab) == ["15", "11", "12"]
   expect tab.count(css(".stop")) == 0
@@ -62,9 +50,9 @@ test "a second finger is ignored, and an interrupted touch is taken back" {
 
 test "the lit stop is under the pointer, when that asks for just its drift" {
   tab = open_still()
-  point(tab, 66.0, 0.0)
+  point_on_mirror(tab, 66.0, 0.0)
   tab.pointer_down()
-  point(tab, 66.0, 44.0)
+  point_on_mirror(tab, 66.0, 44.0)
   (glass, stop) = (tab.bounding_box(mirror), tab.bounding_box(css(".stop.chosen circle")))
   (x, y) = pixel(tab, mirror, 79.0, 44.0)
   expect (stop.x + stop.width / 2.0).is_near(glass.x + x, 2.0)

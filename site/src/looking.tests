@@ -121,3 +121,22 @@ pub fn draw(tab: BrowserTab, points: [(Int, Int)]) {
   for (x, y) in points[1..] { point_on_pad(tab, x, y) }
   tab.pointer_up()
 }
+
+pub fn point_on_mirror(tab: BrowserTab, millimeters: F64, degrees: F64) {
+  (x, y) = pixel(tab, mirror, millimeters, degrees)
+  tab.point_at(mirror, x, y)
+}
+
+pub fn drag(tab: BrowserTab, millimeters: F64, angles: [F64]) {
+  point_on_mirror(tab, millimeters, angles[0])
+  tab.pointer_down()
+  for degrees in angles[1..] { point_on_mirror(tab, millimeters, degrees) }
+  tab.pointer_up()
+}
+
+// The whole disc, as it's saved to a file.
+pub fn saved_disc(tab: BrowserTab) -> Disc {
+  tab.click("Save to a file")
+  file = tab.downloads().last() else panic("nothing was downloaded")
+  json.try_decode<Disc>(file.text()) else panic("that isn't a disc")
+}

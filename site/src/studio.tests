@@ -1,5 +1,5 @@
-import test_tabs { open_blank_tab, wait }
-import ./looking { copies, open_still, slide }
+import test_tabs { BrowserTab, open_blank_tab, wait }
+import ./looking { copies, drag, draw, open_still, saved_disc, slide }
 
 with test_tabs
 
@@ -38,4 +38,34 @@ test "work goes on when the browser's storage is full" {
   slide(tab, "Drift of Horse", 90)
   slide(tab, "Drift of Ostrich", 50)
   expect copies(tab) == ["16", "14", "12"]
+}
+
+// Each kind of gesture that a pointer can make on the first disc.
+type Move = stroke | erasing | own_ring | other_ring
+
+fn make(tab: BrowserTab, move: Move) {
+  match move {
+    :stroke | :erasing => draw(tab, [(220, 0), (100, 0), (-200, -50)])
+    :own_ring => drag(tab, 66.0, [0.0, 20.0, 44.0])
+    :other_ring => drag(tab, 45.0, [0.0, 20.0, 44.0])
+  }
+}
+
+test "a gesture does the same, and is a step of its own, whichever control was left half set" {
+  set_time_limit(120s)
+  move = each(Move.stroke, :erasing, :own_ring, :other_ring)
+  (control, text) = each(("Name", "Dobbin"), ("Bob", "5"), ("Drift of Horse", "0"), ("Slots", "9"))
+  tab = open_still()
+  if move == :erasing { tab.click("Erase") }
+  tab.type(control, text)
+  make(tab, move)
+  hurried = saved_disc(tab)
+
+  // The same again, once the control has long been left.
+  tab.click("Undo")
+  tab.click(if control == "Name" { "Edit Dobbin" } else { "Edit Horse" })
+  expect tab.value(control) == text
+  expect saved_disc(tab) != hurried
+  make(tab, move)
+  expect saved_disc(tab) == hurried
 }
