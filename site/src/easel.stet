@@ -20,7 +20,7 @@ pub view Easel() {
         maxlength="24"
         value={studio.selected.animal.name}
         on.input={studio.try_out(:ring(studio.selected.tint, :name(value)))}
-        on.change={studio.finish()}
+        on.change={studio.settle()}
       />
     </header>
     <div class="desk">
@@ -48,7 +48,7 @@ view Movements() {
           step="5"
           value={studio.selected.animal.motion.amount(movement)}
           on.input={studio.try_out(:ring(studio.selected.tint, :movement(movement, value)))}
-          on.change={studio.finish()}
+          on.change={studio.settle()}
         />
       </label>
     }

@@ -37,7 +37,7 @@ pub view Mirror() {
       class="disc"
       on.pointerdown={take_hold(event)}
       on.pointermove={drag(event)}
-      on.pointerup={if studio.is_held(:mirror, event) { studio.finish() }}
+      on.pointerup={studio.release(:mirror, event)}
       on.pointercancel={if studio.is_held(:mirror, event) { studio.cancel() }}
     >
       <Flashes/>

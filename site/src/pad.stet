@@ -45,7 +45,7 @@ pub view Pad() {
       on.mount={watch(element)}
       on.pointerdown={press(event)}
       on.pointermove={follow(event)}
-      on.pointerup={if studio.is_held(:pad, event) { studio.finish() }}
+      on.pointerup={studio.release(:pad, event)}
       on.pointercancel={if studio.is_held(:pad, event) { studio.cancel() }}
     ></canvas>
     if studio.selected.animal.drawing.is_empty() { <p>"Draw an animal here, facing right."</p> }

@@ -76,7 +76,7 @@ view Lane(ring: Ring) {
         max={max_drift}
         value={ring.drift}
         on.input={studio.try_out(:ring(ring.tint, :drift(value)))}
-        on.change={studio.finish()}
+        on.change={studio.settle()}
       />
       <Notches chosen={studio.disc.copies(ring)}/>
     </div>

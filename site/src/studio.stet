@@ -58,6 +58,12 @@ pub fn try_out(take change: Change) {
   @pending = change
 }
 
+// Keeps what a slider or a field was showing. A field only reports that as it loses the focus, and
+// by then the press that took the focus has begun a gesture, which has to go on.
+pub fn settle() {
+  if @grip is none { finish() }
+}
+
 // Starts a pointer's gesture. Returns false for a second finger, or any button but the main one.
 pub fn begin(surface: Surface, event: PointerEvent) -> Bool {
   if event.button != 0 or (@grip is some((_, id)) and id != event.id) { return false }
@@ -72,7 +78,12 @@ pub fn is_held(surface: Surface, event: PointerEvent) -> Bool { @grip == some((s
 // Shows all that the pointer's gesture has done so far.
 pub fn sketch(take change: Change) { @pending = change }
 
-pub fn finish() {
+pub fn release(surface: Surface, event: PointerEvent) {
+  if is_held(surface, event) { finish() }
+}
+
+// This is private, so that a view can only finish a gesture of its own.
+fn finish() {
   @grip = none
   if @pending.take() is some(change) { save(change) }
 }
