@@ -176,6 +176,12 @@ pub fn sample(pieces: [Piece], at: Place) -> Sample {
   Sample { color: "clear", clearance }
 }
 
+// How far a place is outside a piece's ink, or inside it if that's negative.
+pub fn Piece.gap(self, at: Place) -> F64 {
+  (distance, is_enclosed) = @locate(at)
+  (if is_enclosed and @fill is not none { -distance } else { distance }) - @half_width
+}
+
 // How far a place is from the line, and whether the line winds round it.
 fn Piece.locate(self, at: Place) -> (F64, Bool) {
   var nearest = F64.infinity(), windings = 0
