@@ -1,35 +1,95 @@
-// Finds the stroke that's under the pointer.
+// Finds the stroke that's under the pointer. It goes by the shapes that the pad draws, since their
+// curves can be far from the straight lines between a stroke's points.
+import ../picture/shapes { Bend, Pair, Shape }
 import ./drawing { Point, Stroke }
 
-// A thin line can be picked from this far off.
+// A near miss can be this far from the ink.
 const slack = 5.0
 
-// The position of the uppermost stroke at a point, which is the one that shows there.
-pub fn pick(drawing: [Stroke], point: Point) -> Int? {
-  drawing.find_last_where(stroke => covers(stroke, point))
-}
+// Ink that's no wider than this is hard to hit.
+const thin_width = 14
 
-fn covers(stroke: Stroke, point: Point) -> Bool {
-  var windings = 0
-  for i, from in stroke.points {
-    to = stroke.points.get(i + 1) else if stroke.is_filled { stroke.points[0] } else { from }
-    if distance_to_line(point, from, to) <= F64(stroke.width) / 2.0 + slack { return true }
-    windings += crossing(point, from, to)
+type Place = (F64, F64)
+
+// The position of the stroke that shows at a point. A near miss counts on bare paper, and for a
+// thin line that lies over a wider piece.
+pub fn pick(drawing: [Stroke], point: Point) -> Int? {
+  var near: Int? = none, near_and_thin: Int? = none
+  for i, stroke in reverse drawing {
+    if is_far_off(stroke, point) { continue }
+    shape = shapes.of_stroke(stroke)
+    gap = gap_to(shape, (F64(point.x), F64(point.y)))
+    is_thin = stroke.width <= thin_width and shape.outline is not :curve(_, _, true)
+    if gap <= 0.0 {
+      return if is_thin { i } else { near_and_thin else i }
+    }
+
+    if gap <= slack and near is none { near = i }
+    if gap <= slack and is_thin and near_and_thin is none { near_and_thin = i }
   }
 
-  stroke.is_filled and windings != 0
+  near
 }
 
-fn distance_to_line(point: Point, from: Point, to: Point) -> F64 {
-  if from == to { return point.distance(from) }
-  (dx, dy) = (to.x - from.x, to.y - from.y)
-  share = F64((point.x - from.x) * dx + (point.y - from.y) * dy) / F64(dx * dx + dy * dy)
-  point.distance(from.toward(to, share.clamp(0.0, 1.0)))
+// A curve never swings outside its points, so most strokes needn't be measured.
+fn is_far_off(stroke: Stroke, point: Point) -> Bool {
+  reach = F64(stroke.width) / 2.0 + slack
+  stroke.points.all(it => F64(it.x - point.x) > reach)
+    or stroke.points.all(it => F64(point.x - it.x) > reach)
+    or stroke.points.all(it => F64(it.y - point.y) > reach)
+    or stroke.points.all(it => F64(point.y - it.y) > reach)
 }
 
-// This is 1 if the line passes downward on the point's right, and -1 if it passes upward there.
-fn crossing(point: Point, from: Point, to: Point) -> Int {
-  side = (to.x - from.x) * (point.y - from.y) - (to.y - from.y) * (point.x - from.x)
-  if from.y <= point.y < to.y and side > 0 { return 1 }
-  if to.y <= point.y < from.y and side < 0 { -1 } else { 0 }
+// How far a place is from a shape's ink. It's zero or less on the ink.
+fn gap_to(shape: Shape, at: Place) -> F64 {
+  match shape.outline {
+    :blank => F64.infinity()
+    :dot(center, radius) => distance_to_line(at, place(center), place(center)) - F64(radius)
+    :curve(start, bends, is_closed) => {
+      line = straightened(start, bends)
+      var nearest = F64.infinity(), windings = 0
+      for i in 1..line.size {
+        nearest = min(nearest, distance_to_line(at, line[i - 1], line[i]))
+        windings += crossing(at, line[i - 1], line[i])
+      }
+
+      if is_closed and windings != 0 { 0.0 } else { nearest - F64(shape.width) / 2.0 }
+    }
+    :ornament(_) => panic("a stroke isn't an ornament")
+  }
+}
+
+fn place(pair: Pair) -> Place { (F64(pair.0), F64(pair.1)) }
+
+// Cuts a curve into straight lines, which stay within a quarter of a unit of it.
+fn straightened(start: Pair, bends: [Bend]) -> List<Place> {
+  var line: List<Place> = [place(start)]
+  for bend in bends {
+    (from, corner, end) = (line[line.size - 1], place(bend.corner), place(bend.end))
+    sharpness = (from.0 - 2.0 * corner.0 + end.0).abs() + (from.1 - 2.0 * corner.1 + end.1).abs()
+    steps = sharpness.sqrt().to_int_clamped() + 1
+    for step in 1..=steps {
+      share = F64(step) / F64(steps)
+      line.push(between(between(from, corner, share), between(corner, end, share), share))
+    }
+  }
+
+  line
+}
+
+fn between(from: Place, to: Place, share: F64) -> Place {
+  (from.0 + share * (to.0 - from.0), from.1 + share * (to.1 - from.1))
+}
+
+fn distance_to_line(at: Place, from: Place, to: Place) -> F64 {
+  (dx, dy, x, y) = (to.0 - from.0, to.1 - from.1, at.0 - from.0, at.1 - from.1)
+  share = if from == to { 0.0 } else { ((x * dx + y * dy) / (dx * dx + dy * dy)).clamp(0.0, 1.0) }
+  (x - share * dx).hypot(y - share * dy)
+}
+
+// This is 1 if the line passes downward on the place's right, and -1 if it passes upward there.
+fn crossing(at: Place, from: Place, to: Place) -> Int {
+  side = (to.0 - from.0) * (at.1 - from.1) - (to.1 - from.1) * (at.0 - from.0)
+  if from.1 <= at.1 < to.1 and side > 0.0 { return 1 }
+  if to.1 <= at.1 < from.1 and side < 0.0 { -1 } else { 0 }
 }

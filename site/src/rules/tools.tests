@@ -48,3 +48,13 @@ test "so is a piece that shows just beside another" {
 test "a quick stroke is picked on its curve" {
   expect use(:eraser, [line([(-200, 0), (0, 0), (0, 200)])], [(-25, 25)]) == :erase([0])
 }
+
+test "a thin line or a dot is picked by a near miss, even over a fill or a broad line" {
+  under = each(Stroke { ..line(corners), is_filled: true }, line([(-50, 0), (50, 0)], width: 32))
+  thin = each(line([(-50, 0), (50, 0)], width: 6), Stroke {
+    ..line([(0, 0)], width: 6),
+    is_filled: true,
+  })
+
+  expect [8, 9].map(y => use(:eraser, [under, thin], [(0, y)])) == [:erase([1]), :erase([0])]
+}
