@@ -24,8 +24,8 @@ pub fn open_sharp(disc: Disc) -> BrowserTab {
   tab = open_blank_tab()
   tab.set_reduced_motion(true)
   tab.resize(1280, 900, pixel_ratio: 2.0)
-  tab.store(:local, "disc", json.encode(disc))
   tab.visit("/")
+  tab.store(:unsent, "disc", json.encode(disc))
   wait(50ms)
   tab
 }

@@ -109,7 +109,7 @@ test "Clear empties the slice, and Undo brings the animal back" {
 test "with a detailed drawing, the pad keeps up and the mirror follows at a pause" {
   detailed = Animal { drawing: [line(List.filled_by(1000, i => (i % 20 - 10, 0)))] }
   tab = open_still()
-  tab.store(:local, "disc", json.encode(Disc(12, Ring { tint: :sky, animal: detailed })))
+  tab.store(:unsent, "disc", json.encode(Disc(12, Ring { tint: :sky, animal: detailed })))
   tab.click("Broad nib")
   point_on_pad(tab, 0, 0)
   tab.pointer_down()

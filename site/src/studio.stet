@@ -6,7 +6,13 @@ import ./rules/disc { Change, Disc, RingChange, Tint, set_same_thing }
 
 pub type Surface = mirror | pad
 
-live saved = storage.slot("disc", stable.first_disc(), on.outside_change: forget_history())
+// Earlier versions of the page kept the disc here. It stands in until the first change.
+live kept_before = storage.slot("disc", stable.first_disc())
+
+// Only this area outlasts a browser that's killed.
+live saved =
+  storage.slot("disc", @kept_before.value, area: :unsent, on.outside_change: forget_history())
+
 var history = undo.History<Disc>.new(max_steps: 200)
 
 // What a gesture has done so far. It shows at once, and becomes one step when the gesture ends.

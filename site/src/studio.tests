@@ -26,10 +26,22 @@ test "two tabs keep each other's work, and neither can undo the other's" {
 test "a saved disc that breaks the rules gives way to the first disc" {
   ring = `{"tint":"sky","animal":{}}`
   rings = each("", "{ring},{ring}")
-  tab = open_blank_tab()
-  tab.store(:local, "disc", `{"slots":12,"rings":[` + rings + `]}`)
-  tab.visit("/")
+  tab = open_still()
+  tab.store(each(:unsent, :local), "disc", `{"slots":12,"rings":[` + rings + `]}`)
+  tab.reload()
   expect copies(tab) == ["13", "11", "12"]
+}
+
+test "a disc that an earlier version of the page kept is carried on with" {
+  tab = open_blank_tab()
+  tab.store(:local, "disc", `{"slots":8,"rings":[{"tint":"sky","animal":{"name":"Dobbin"}}]}`)
+  tab.visit("/")
+  slide(tab, "Drift of Dobbin", 40)
+  tab.click("Undo")
+  expect copies(tab) == ["8"]
+  tab.click("Redo")
+  tab.reload()
+  expect copies(tab) == ["9"] and tab.is_visible("Edit Dobbin")
 }
 
 test "work goes on when the browser's storage is full" {
