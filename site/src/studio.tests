@@ -1,5 +1,5 @@
 import test_tabs { BrowserTab, open_blank_tab, wait }
-import ./looking { copies, drag, draw, open_still, saved_disc, slide }
+import ./looking { color_on_pad, copies, drag, draw, open_still, point_on_pad, saved_disc, slide }
 
 with test_tabs
 
@@ -21,6 +21,17 @@ test "two tabs keep each other's work, and neither can undo the other's" {
   wait(100ms)
   expect copies(first) == ["16", "14", "12"] and copies(second) == copies(first)
   expect first.is_disabled("Undo")
+}
+
+test "a stroke goes on while another tab saves a change" {
+  (tab, other) = (open_still(), open_still())
+  point_on_pad(tab, 220, 0)
+  tab.pointer_down()
+  slide(other, "Drift of Ostrich", 50)
+  wait(100ms)
+  point_on_pad(tab, 220, 120)
+  tab.pointer_up()
+  expect color_on_pad(tab, 220, 100) == "scarlet" and copies(tab) == ["13", "14", "12"]
 }
 
 test "a saved disc that breaks the rules gives way to the first disc" {
