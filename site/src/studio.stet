@@ -11,7 +11,7 @@ live kept_before = storage.slot("disc", stable.first_disc())
 
 // Only this area outlasts a browser that's killed.
 live saved =
-  storage.slot("disc", @kept_before.value, area: :unsent, on.outside_change: forget_history())
+  storage.slot("disc", @kept_before.value, area: :unsent, on.outside_change: hear_other_tab())
 
 var history = undo.History<Disc>.new(max_steps: 200)
 
@@ -42,10 +42,15 @@ fn changed(take before: Disc, change: Change) -> Disc {
   before
 }
 
-// Otherwise Undo would erase what was done in another tab.
-fn forget_history() {
+fn hear_other_tab() {
+  // Otherwise Undo would erase what was done there.
   @history.clear()
-  cancel()
+
+  // A gesture goes on, unless its ring has gone or the strokes that it names may have moved.
+  if @pending is some(:ring(tint, change))
+      and (@saved.value.position(tint) is none or change is :paint(_, _) | :erase(_)) {
+    cancel()
+  }
 }
 
 pub fn apply(change: Change) {
@@ -61,7 +66,7 @@ pub fn try_out(take change: Change) {
     finish()
   }
 
-  @pending = change
+  sketch(change)
 }
 
 // Keeps what a slider or a field was showing. A field only reports that as it loses the focus, and
@@ -81,8 +86,12 @@ pub fn begin(surface: Surface, event: PointerEvent) -> Bool {
 // This turns false as soon as anything else, such as Undo, has ended the gesture.
 pub fn is_held(surface: Surface, event: PointerEvent) -> Bool { @grip == some((surface, event.id)) }
 
-// Shows all that the pointer's gesture has done so far.
-pub fn sketch(take change: Change) { @pending = change }
+// Shows all that a gesture has done so far. A ring that was only standing in is now selected, so
+// that it stays on the pad if another tab moves it.
+pub fn sketch(take change: Change) {
+  @selected_tint = @selected.tint
+  @pending = change
+}
 
 pub fn release(surface: Surface, event: PointerEvent) {
   if is_held(surface, event) { finish() }
