@@ -61,3 +61,13 @@ test "both tabs' work is kept, as if they had taken turns" {
     expect saved_disc(tab) == changed(kept, change)
   }
 }
+
+test "Undo and Redo don't erase a change that this tab hasn't heard of" {
+  (tab, key) = (open_still(), each("ctrl+z", "ctrl+y"))
+  for button in ["Swap for Fox", "Swap for Hare", "Undo"] { tab.click(button) }
+  theirs = changed(saved_disc(tab), :remove(:rose))
+  tab.store(:unsent, "disc", json.encode(theirs), is_heard: false)
+  tab.press(key)
+  tab.reload()
+  expect saved_disc(tab) == theirs
+}
