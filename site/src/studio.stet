@@ -122,13 +122,18 @@ fn save(change: Change) {
 }
 
 pub fn undo() {
-  finish()
-  var current = copy @saved.value
+  var current = newest()
   if @history.undo(edit current) { @saved.set(current) }
 }
 
 pub fn redo() {
-  finish()
-  var current = copy @saved.value
+  var current = newest()
   if @history.redo(edit current) { @saved.set(current) }
+}
+
+// Another tab may have saved without this one hearing of it yet.
+fn newest() -> Disc {
+  finish()
+  @saved.read_again()
+  @saved.value
 }

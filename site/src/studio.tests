@@ -57,9 +57,18 @@ test "a disc that an earlier version of the page kept is carried on with" {
 
 test "work goes on when the browser's storage is full" {
   tab = open_still()
+  if each(false, true) {
+    tab.click("Swap for Hare")
+    tab.click("Undo")
+  }
+
   tab.set_storage_full(true)
   slide(tab, "Drift of Horse", 90)
   slide(tab, "Drift of Ostrich", 50)
+  expect copies(tab) == ["16", "14", "12"]
+  tab.click("Undo")
+  expect copies(tab) == ["16", "11", "12"]
+  tab.click("Redo")
   expect copies(tab) == ["16", "14", "12"]
 }
 
