@@ -34,13 +34,21 @@ test "a stroke goes on while another tab saves a change" {
   expect color_on_pad(tab, 220, 100) == "scarlet" and copies(tab) == ["13", "14", "12"]
 }
 
-test "a saved disc that breaks the rules gives way to the first disc" {
+test "a saved disc that breaks the rules gives way to the first disc, and the page says so" {
   ring = `{"tint":"sky","animal":{}}`
   rings = each("", "{ring},{ring}")
+  notice = "The disc that this browser kept couldn't be read. If you saved a file of it, open that."
   tab = open_still()
+  expect not tab.is_visible(notice)
   tab.store(each(:unsent, :local), "disc", `{"slots":12,"rings":[` + rings + `]}`)
   tab.reload()
-  expect copies(tab) == ["13", "11", "12"]
+  wait(1m)
+  expect copies(tab) == ["13", "11", "12"] and tab.is_visible(notice)
+
+  // Once there's a new disc, it's not said again.
+  tab.click("Remove Horse")
+  tab.reload()
+  expect copies(tab) == ["11", "12"] and not tab.is_visible(notice)
 }
 
 test "a disc that an earlier version of the page kept is carried on with" {
