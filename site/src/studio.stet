@@ -1,6 +1,7 @@
 // The disc that's being worked on, with its history and the gesture that's under way.
 import storage
 import extra/undo
+import widgets/toasts
 import ./animals/stable
 import ./rules/disc { Change, Disc, RingChange, Tint, set_same_thing }
 
@@ -40,6 +41,16 @@ pub fn select(tint: Tint) {
 fn changed(take before: Disc, change: Change) -> Disc {
   before.apply(change)
   before
+}
+
+task report_unreadable {
+  run while @saved.is_unreadable or (@saved.found is none and @kept_before.is_unreadable)
+
+  toasts.show(
+    "The disc that this browser kept couldn't be read. If you saved a file of it, open that.",
+    kind: :error,
+    duration: 0s,
+  )
 }
 
 fn hear_other_tab() {
