@@ -18,3 +18,17 @@ test("strokes outlast a browser that's killed", () =>
     tab = await browser.start()
     await tab.expect(pieces, before + 3)
   }))
+
+// A browser whose graphics are reset gives each canvas back blank, with this event.
+const wipe = (canvas) =>
+  `${canvas}.getContext("2d").reset(); ${canvas}.dispatchEvent(new Event("contextrestored"))`
+
+test("the drawing is still on the pad after the graphics are reset", () =>
+  withBrowser(async (browser) => {
+    const tab = await browser.start()
+    const pad = "document.querySelector('.pad canvas')"
+    const opacity = `${pad}.getContext("2d").getImageData(50, 50, 1, 1).data[3]`
+    await tab.expect(opacity, 255)
+    await tab.run(wipe(pad))
+    await tab.expect(opacity, 255)
+  }))
