@@ -32,3 +32,24 @@ test("the drawing is still on the pad after the graphics are reset", () =>
     await tab.run(wipe(pad))
     await tab.expect(opacity, 255)
   }))
+
+test("every canvas gets its picture back, whichever one is wiped", () =>
+  withBrowser(async (browser) => {
+    const tab = await browser.start()
+    const canvases = "[...document.querySelectorAll('canvas')]"
+
+    // Each has ink in its middle.
+    const inked = `${canvases}.filter((it) =>
+      it.getContext("2d").getImageData(it.width / 2, it.height / 2, 1, 1).data[3] === 255).length`
+
+    await tab.click("[aria-label='Next flash']")
+    await tab.click(".toolbar .primary")
+    await tab.expect("document.querySelector('dialog canvas') !== null", true)
+    const count = await tab.run(`${canvases}.length`)
+    for (let i = 0; i < count; i++) {
+      await tab.expect(inked, count)
+      await tab.run(wipe(`${canvases}[${i}]`))
+    }
+
+    await tab.expect(inked, count)
+  }))
