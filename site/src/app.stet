@@ -1,4 +1,5 @@
 // A workshop for a phenakistiscope: a slotted disc whose drawings move when it's spun at a mirror.
+import browser
 import widgets/toasts
 import widgets/tooltips
 import ./easel { Easel }
@@ -8,11 +9,12 @@ import ./printing { PrintDialog, SpareSheet }
 import ./race { Race }
 import ./spin { SpinControls }
 import ./toolbar { Toolbar }
+import ./wipes
 
 var is_printing = false
 
 view Page() {
-  <div class="workshop dark" on.keydown={keys.press(event)}>
+  <div class="workshop dark" on.keydown={keys.press(event)} on.mount={wipes.watch(element)}>
     <header>
       <h1>"The Carousel Disc"</h1>
       <p class="muted">"Draw one slice. Set the race. Print it, and spin it at a mirror."</p>

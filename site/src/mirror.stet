@@ -9,6 +9,7 @@ import ./rules/layout { disc_radius }
 import ./rules/push { Push }
 import ./spin
 import ./studio
+import ./wipes
 
 const diameter = 2 * disc_radius
 
@@ -67,7 +68,7 @@ view Flashes() {
   }
 
   task paint_card {
-    restart on studio.disc, @width
+    restart on studio.disc, @width, wipes.count
 
     // Copying a detailed drawing at every move would make the pen stutter, so that waits for a
     // pause.

@@ -7,6 +7,7 @@ import ./rules/engraving { ring_slice }
 import ./rules/tools { Gesture }
 import ./studio
 import ./toolbox
+import ./wipes
 
 pub view Pad() {
   var pen: CanvasRenderingContext2D? = none
@@ -20,7 +21,7 @@ pub view Pad() {
   }
 
   task paint {
-    restart on studio.selected, @slice, @width
+    restart on studio.selected, @slice, @width, wipes.count
 
     if @pen is some(pen) { paint_pad(pen, @width, studio.selected, @slice) }
   }

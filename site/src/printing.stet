@@ -7,6 +7,7 @@ import ./picture/face { face }
 import ./picture/svg { svg_file }
 import ./rules/layout { disc_radius, millimeter }
 import ./studio
+import ./wipes
 
 // Paper gets 300 dots to the inch. A screen gets fewer, since it would shrink that many raggedly.
 const paper_pixels = 2126
@@ -52,7 +53,7 @@ view Sheet(is_on_screen: Bool) {
 
   task keep_painted {
     run while is_on_screen and @paper is not none
-    restart on studio.disc
+    restart on studio.disc, wipes.count
 
     paint(screen_pixels)
   }
