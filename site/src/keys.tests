@@ -35,3 +35,10 @@ test "typing a name isn't taken for shortcuts, and Escape gives it up" {
   tab.press("escape")
   expect tab.value("Name") == "Horse"
 }
+
+test "the keyboard alone can draw a line" {
+  tab = open_still()
+  tab.press_in("Clear", "enter")
+  for key in ["tab", "space", "right", "right", "right", "space"] { tab.press(key) }
+  expect color_on_pad(tab, 30, 0) == "scarlet" and color_on_pad(tab, 45, 0) == "sky"
+}
