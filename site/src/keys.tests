@@ -1,5 +1,5 @@
 import test_tabs
-import ./looking { color_on_pad, draw, open_still, point_on_pad }
+import ./looking { color_on_pad, draw, open_still, point_on_pad, saved_disc }
 
 with test_tabs
 
@@ -41,4 +41,24 @@ test "the keyboard alone can draw a line" {
   tab.press_in("Clear", "enter")
   for key in ["tab", "space", "right", "right", "right", "space"] { tab.press(key) }
   expect color_on_pad(tab, 30, 0) == "scarlet" and color_on_pad(tab, 45, 0) == "sky"
+}
+
+const cursor = "Draw with the keyboard"
+
+test "each tool does the same by the keyboard as by a pointer, in one step" {
+  tab = open_still()
+  before = saved_disc(tab)
+  tab.click(each("Pen", "Shape", "Paint", "Erase"))
+  draw(tab, [(0, 0), (0, -40), (-40, -40), (-50, -40), (-50, -30), (-10, -30)])
+  by_pointer = saved_disc(tab)
+  tab.click("Undo")
+
+  tab.focus(cursor)
+  for key in ["space", "shift+up", "shift+left", "left", "down", "shift+right", "enter"] {
+    tab.press(key)
+  }
+
+  expect saved_disc(tab) == by_pointer and by_pointer != before
+  tab.click("Undo")
+  expect saved_disc(tab) == before
 }
