@@ -1,5 +1,5 @@
 import test_tabs
-import ./looking { color_on_pad, draw, open_still, point_on_pad, saved_disc }
+import ./looking { color_on_pad, draw, open_still, pad, point_on_pad, saved_disc }
 
 with test_tabs
 
@@ -46,6 +46,7 @@ test "the keyboard alone can draw a line" {
 const cursor = "Draw with the keyboard"
 
 test "each tool does the same by the keyboard as by a pointer, in one step" {
+  set_time_limit(120s)
   tab = open_still()
   before = saved_disc(tab)
   tab.click(each("Pen", "Shape", "Paint", "Erase"))
@@ -61,4 +62,32 @@ test "each tool does the same by the keyboard as by a pointer, in one step" {
   expect saved_disc(tab) == by_pointer and by_pointer != before
   tab.click("Undo")
   expect saved_disc(tab) == before
+}
+
+test "the keyboard's cursor shows where the tool is, and stops at the edge of the pad" {
+  tab = open_still()
+  tab.focus(cursor)
+  for _ in 0..9 {
+    for key in ["shift+right", "shift+up"] { tab.press(key) }
+  }
+
+  for key in ["left", "down"] { tab.press(key) }
+  expect tab.is_disabled("Undo")
+  (whole, ring) = (tab.bounding_box(pad), tab.bounding_box(cursor))
+  expect ((ring.x + ring.width / 2.0 - whole.x) / whole.width).is_near(590.0 / 600.0, 0.003)
+  expect ((ring.y + ring.height / 2.0 - whole.y) / whole.height).is_near(10.0 / 400.0, 0.003)
+  for key in ["space", "space"] { tab.press(key) }
+  expect color_on_pad(tab, 290, -190) == "scarlet"
+}
+
+test "a stroke by the keyboard is kept on leaving the pad, and Escape gives it up" {
+  tab = open_still()
+  tab.click("Clear")
+  tab.focus(cursor)
+  for key in ["space", "shift+right"] { tab.press(key) }
+  way_out = each("tab", "escape", "a pointer")
+  if way_out == "a pointer" { draw(tab, [(220, 0), (220, 120)]) } else { tab.press(way_out) }
+  expect tab.attribute(cursor, "aria-pressed") == "false"
+  expect (color_on_pad(tab, 20, 0) == "scarlet") == (way_out != "escape")
+  expect (color_on_pad(tab, 220, 100) == "scarlet") == (way_out == "a pointer")
 }

@@ -1,5 +1,6 @@
 // The pad on which the selected ring's slice is drawn.
 import browser
+import ./cursor { Cursor }
 import ./picture/canvas
 import ./picture/pad { paint_pad }
 import ./rules/drawing { Point, pad_height, pad_width }
@@ -26,15 +27,14 @@ pub view Pad() {
     if @pen is some(pen) { paint_pad(pen, @width, studio.selected, @slice) }
   }
 
-  fn press(event: PointerEvent) {
-    if not studio.begin(:pad, event) { return }
+  fn put_down(at: Point) {
     @gesture = Gesture(toolbox.tool, toolbox.ink, toolbox.nib, studio.selected.animal.drawing)
-    follow(event)
+    move_to(at)
   }
 
-  fn follow(event: PointerEvent) {
-    if studio.is_held(:pad, event) and edit @gesture is some(gesture) {
-      gesture.move_to(on_pad(event))
+  fn move_to(at: Point) {
+    if edit @gesture is some(gesture) {
+      gesture.move_to(at)
       studio.sketch(:ring(studio.selected.tint, gesture.change()))
     }
   }
@@ -44,12 +44,13 @@ pub view Pad() {
       role="img"
       aria-label="The slice to draw on"
       on.mount={watch(element)}
-      on.pointerdown={press(event)}
-      on.pointermove={follow(event)}
+      on.pointerdown={if studio.begin(:pad, event) { put_down(on_pad(event)) }}
+      on.pointermove={if studio.is_held(:pad, event) { move_to(on_pad(event)) }}
       on.pointerup={studio.release(:pad, event)}
       on.pointercancel={if studio.is_held(:pad, event) { studio.cancel() }}
     ></canvas>
     if studio.selected.animal.drawing.is_empty() { <p>"Draw an animal here, facing right."</p> }
+    <Cursor on.press={put_down(value)} on.drag={move_to(value)}/>
   </div>
 }
 

@@ -7,6 +7,9 @@ import ./rules/disc { Change, Disc, RingChange, Tint, set_same_thing }
 
 pub type Surface = mirror | pad
 
+// What's making a gesture: a pointer on a surface, or the keys, which work on the pad.
+type Grip = pointer(Surface, id: Int) | keys
+
 // Earlier versions of the page kept the disc here. It stands in until the first change.
 live kept_before = storage.slot("disc", stable.first_disc())
 
@@ -19,12 +22,13 @@ var history = undo.History<Disc>.new(max_steps: 200)
 // What a gesture has done so far. It shows at once, and becomes one step when the gesture ends.
 var pending: Change? = none
 
-// The pointer that's making the gesture, and what it's on. There's only ever one.
-var grip: (Surface, Int)? = none
+// There's only ever one.
+var grip: Grip? = none
 
 var selected_tint: Tint? = none
 
-pub live held_surface = @grip.map(held => held.0)
+pub live held_surface = @grip.map(held => if held is :pointer(surface, _) { surface } else { :pad })
+pub live is_held_by_keys = @grip is some(:keys)
 pub live disc = if @pending is some(change) { changed(@saved.value, change) } else { @saved.value }
 pub live can_undo = @history.can_undo()
 pub live can_redo = @history.can_redo()
@@ -88,14 +92,21 @@ pub fn settle() {
 
 // Starts a pointer's gesture. Returns false for a second finger, or any button but the main one.
 pub fn begin(surface: Surface, event: PointerEvent) -> Bool {
-  if event.button != 0 or (@grip is some((_, id)) and id != event.id) { return false }
+  if event.button != 0 or (@grip is some(:pointer(_, id)) and id != event.id) { return false }
   finish()
-  @grip = (surface, event.id)
+  @grip = :pointer(surface, event.id)
   true
 }
 
+pub fn begin_with_keys() {
+  finish()
+  @grip = :keys
+}
+
 // This turns false as soon as anything else, such as Undo, has ended the gesture.
-pub fn is_held(surface: Surface, event: PointerEvent) -> Bool { @grip == some((surface, event.id)) }
+pub fn is_held(surface: Surface, event: PointerEvent) -> Bool {
+  @grip == some(:pointer(surface, event.id))
+}
 
 // Shows all that a gesture has done so far. A ring that was only standing in is now selected, so
 // that it stays on the pad if another tab moves it.
@@ -106,6 +117,10 @@ pub fn sketch(take change: Change) {
 
 pub fn release(surface: Surface, event: PointerEvent) {
   if is_held(surface, event) { finish() }
+}
+
+pub fn release_keys() {
+  if @is_held_by_keys { finish() }
 }
 
 // This is private, so that a view can only finish a gesture of its own.
