@@ -89,6 +89,11 @@ pub fn Disc.apply(edit self, change: Change) {
     }
   }
 
+  // Only erasing, clearing or swapping an animal can take a stroke off its ring.
+  claim if change is :ring(_, what) and what is not :erase(_) | :clear | :animal(_) {
+    every i, ring in old @rings { keeps_strokes(ring.animal.drawing, @rings[i].animal.drawing) }
+  }
+
   // Adding, removing or moving a ring loses no other ring, and changes none.
   claim if change is :add(_) | :move(_, _) {
     every ring in old @rings { @rings.has(ring) }
@@ -111,6 +116,12 @@ pub fn Disc.apply(edit self, change: Change) {
   }
 }
 
+// Every stroke is still in its place, though it may have been repainted.
+spec fn keeps_strokes(before: [Stroke], after: [Stroke]) -> Bool {
+  after.size >= before.size
+    and every i, stroke in before { after[i] == Stroke { ..stroke, ink: after[i].ink } }
+}
+
 // A ring to add, if there's room. It's already in motion, so that the first stroke comes alive.
 pub fn Disc.blank_ring(self) -> Ring? {
   tint = try Tint.all.first_where(free => @position(free) is none)
@@ -124,6 +135,9 @@ fn Ring.apply(edit self, change: RingChange) {
   } else {
     @drift == old @drift
   }
+
+  claim change is :erase(_) | :clear | :animal(_)
+    or keeps_strokes(old @animal.drawing, @animal.drawing)
 
   match change {
     :drift(drift) => @drift = drift
