@@ -22,7 +22,7 @@ var history = undo.History<Disc>.new(max_steps: 200)
 // What a gesture has done so far. It shows at once, and becomes one step when the gesture ends.
 var pending: Change? = none
 
-// There's only ever one.
+// Only one gesture is under way at a time.
 var grip: Grip? = none
 
 var selected_tint: Tint? = none
