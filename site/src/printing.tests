@@ -56,6 +56,21 @@ test "a printout has just the latest disc, 180 mm across, with or without the di
   expect not tab.is_visible(mirror) and not tab.is_visible(role(:button))
 }
 
+test "a printout has 300 dots to the inch, from the dialog or by the browser's own command" {
+  tab = open_still()
+  if each(true, false) {
+    tab.click("Print the disc")
+    tab.click("Print")
+  }
+
+  tab.set_printing(true)
+  expect (tab.bounding_box(paper).width * 25.4 / 96.0).is_near(180.0, 0.1)
+  for side in ["width", "height"] {
+    dots = tab.attribute(paper, side)?.to_int() else panic("the canvas has no size")
+    expect dots >= 2126
+  }
+}
+
 test "the open dialog follows a change that's made in another tab" {
   (tab, other) = (open_still(), open_still())
   tab.click("Print the disc")

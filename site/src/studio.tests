@@ -1,5 +1,8 @@
 import test_tabs { BrowserTab, open_blank_tab, wait }
-import ./looking { color_on_pad, copies, drag, draw, open_still, point_on_pad, saved_disc, slide }
+import ./animals/stable
+import ./looking {
+  color_on_pad, copies, drag, draw, open_still, pieces, point_on_pad, saved_disc, slide,
+}
 
 with test_tabs
 
@@ -108,4 +111,37 @@ test "a gesture does the same, and is a step of its own, whichever control was l
   expect saved_disc(tab) != hurried
   make(tab, move)
   expect saved_disc(tab) == hurried
+}
+
+test "a name that's still being typed outlasts a reload" {
+  tab = open_still()
+  tab.type("Name", "Dobbin")
+  tab.reload()
+  expect tab.value("Name") == "Dobbin"
+}
+
+test "a stroke outlasts a reload with the pen still down" {
+  tab = open_still()
+  expect pieces(tab) == 20
+  point_on_pad(tab, 220, 0)
+  tab.pointer_down()
+  point_on_pad(tab, 220, 120)
+  tab.reload()
+  expect pieces(tab) == 21 and color_on_pad(tab, 220, 100) == "scarlet"
+}
+
+test "Undo goes back 200 steps" {
+  set_time_limit(120s)
+  tab = open_still()
+
+  // Each press is a step, and none of them comes back to the first disc's drift.
+  tab.press_in("Drift of Horse", "right")
+  for step in 2..=200 {
+    tab.press(if step % 2 == 0 { "right" } else { "left" })
+  }
+
+  for _ in 0..199 { tab.press("ctrl+z") }
+  expect tab.value("Drift of Horse") == "29"
+  tab.click("Undo")
+  expect saved_disc(tab) == stable.first_disc() and tab.is_disabled("Undo")
 }
