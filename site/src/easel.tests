@@ -1,5 +1,7 @@
 import test_tabs { BrowserTab, css }
-import ./looking { color_on_disc, color_on_pad, copies, draw, has_poles, mirror, open_still, slide }
+import ./looking {
+  color_on_disc, color_on_pad, copies, draw, has_poles, mirror, open_still, pieces, slide,
+}
 
 with test_tabs
 
@@ -88,4 +90,17 @@ test "the note and the pad's slice are those of the selected ring" {
   tab.click("Edit Horse")
   expect tab.texts(css(".fit"))[0].starts_with("Shrunk to")
   expect color_on_pad(tab, 273, 0) == "sky" and color_on_pad(tab, 293, 0) != "sky"
+}
+
+test "Clear keeps a name that the maker gave, and Swap for brings the carved animal's" {
+  tab = open_still()
+  tab.click("Clear")
+  expect tab.texts(css(".selected strong")) == ["Sky ring"]
+  tab.click("Undo")
+  tab.type("Name", "Dobbin")
+  tab.click("Clear")
+  expect pieces(tab) == 0 and tab.texts(css(".selected strong")) == ["Dobbin"]
+  expect tab.value("Name") == "Dobbin"
+  tab.click("Swap for Hare")
+  expect tab.texts(css(".selected strong")) == ["Hare"]
 }

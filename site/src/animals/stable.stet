@@ -19,6 +19,10 @@ const fish = carve("Fish", fish_file, Motion { bob: 90, lean: 80, stretch: 30, s
 
 pub const animals: List<Animal> = [horse, ostrich, hare, tortoise, fox, fish]
 
+const names = animals.map(animal => animal.name)
+
+pub fn is_carved_name(name: Str) -> Bool { names.has(name) }
+
 // One ring has an extra copy, one has a copy missing, and one has a copy for each slot.
 pub fn first_disc() -> Disc {
   var disc = Disc(12, Ring { tint: :sky, animal: horse, drift: 28, has_pole: true })

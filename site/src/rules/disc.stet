@@ -1,5 +1,6 @@
 // The maker's design, which is all that gets saved.
 import json { Json }
+import ../animals/stable
 import ./drawing { Drawing, Ink, Stroke }
 import ./drift { Copies, Drift, Slots, closest_copies }
 import ./layout { max_rings }
@@ -94,6 +95,13 @@ pub fn Disc.apply(edit self, change: Change) {
     every i, ring in old @rings { keeps_strokes(ring.animal.drawing, @rings[i].animal.drawing) }
   }
 
+  // Clearing takes the drawing and a carved animal's name, and nothing else.
+  claim if change is :ring(tint, :clear) {
+    every i, ring in old @rings {
+      if ring.tint == tint { is_cleared(ring, @rings[i]) }
+    }
+  }
+
   // Adding, removing or moving a ring loses no other ring, and changes none.
   claim if change is :add(_) | :move(_, _) {
     every ring in old @rings { @rings.has(ring) }
@@ -122,6 +130,14 @@ spec fn keeps_strokes(before: [Stroke], after: [Stroke]) -> Bool {
     and every i, stroke in before { after[i] == Stroke { ..stroke, ink: after[i].ink } }
 }
 
+spec fn is_cleared(before: Ring, after: Ring) -> Bool {
+  was_carved = before.animal.name is "Horse" | "Ostrich" | "Hare" | "Tortoise" | "Fox" | "Fish"
+  after == Ring { ..before, animal: after.animal }
+    and after.animal.drawing.is_empty()
+    and after.animal.motion == before.animal.motion
+    and if was_carved { after.animal.name == "" } else { after.animal.name == before.animal.name }
+}
+
 // A ring to add, if there's room. It's already in motion, so that the first stroke comes alive.
 pub fn Disc.blank_ring(self) -> Ring? {
   tint = try Tint.all.first_where(free => @position(free) is none)
@@ -139,6 +155,8 @@ fn Ring.apply(edit self, change: RingChange) {
   claim change is :erase(_) | :clear | :animal(_)
     or keeps_strokes(old @animal.drawing, @animal.drawing)
 
+  claim if change is :clear { is_cleared(old self, self) }
+
   match change {
     :drift(drift) => @drift = drift
     :add(stroke) => @animal.drawing.push(stroke)
@@ -148,7 +166,10 @@ fn Ring.apply(edit self, change: RingChange) {
     :erase(picked) => for i in reverse 0..@animal.drawing.size {
       if picked.has(i) { _ = @animal.drawing.remove(i) }
     }
-    :clear => @animal = Animal { motion: @animal.motion }
+    :clear => {
+      @animal.drawing.clear()
+      if stable.is_carved_name(@animal.name) { @animal.name.clear() }
+    }
     :movement(movement, amount) => @animal.motion.amount(movement) = amount
     :name(name) => @animal.name = name
     :pole(has_pole) => @has_pole = has_pole

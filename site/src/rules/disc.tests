@@ -29,3 +29,19 @@ test "whatever is done to a disc, it can be saved and read back" (changes: List<
   for change in changes { disc.apply(change) }
   expect json.try_decode<Disc>(json.encode(disc)) == disc
 }
+
+fn name_after_clear(name: Str) -> Text {
+  var disc = Disc(12, Ring { tint: :sky, animal: Animal { ..stable.animals[0], name } })
+  disc.apply(:ring(:sky, :clear))
+  disc.rings[0].animal.name
+}
+
+test "Clear removes a name only if it's exactly one of the carved animals'" {
+  for name in ["Horse", "Ostrich", "Hare", "Tortoise", "Fox", "Fish"] {
+    expect name_after_clear(name) == ""
+  }
+
+  for name in ["Dobbin", "horse", "Horse ", "Horses", "Sky ring", " "] {
+    expect name_after_clear(name) == name
+  }
+}
