@@ -7,9 +7,20 @@ import ./keys
 import ./mirror { Mirror }
 import ./printing { PrintDialog, SpareSheet }
 import ./race { Race }
+import ./replacing { ReplaceDialog }
 import ./spin { SpinControls }
+import ./studio
 import ./toolbar { Toolbar }
 import ./wipes
+
+// Nothing replaces the disc unless it was found to be safe, or the maker has agreed. If they asked
+// for a file first, they've had one.
+claim before studio.apply(change) {
+  change is not :replace(_)
+    or replacing.is_safe returned true
+    or replacing.ask returned :replace
+    or (replacing.ask returned :save_first and replacing.save_file returned _)
+}
 
 var is_printing = false
 
@@ -31,6 +42,7 @@ view Page() {
       <div class="bench"><Easel/><Race/></div>
     </main>
     if @is_printing { <PrintDialog on.close={@is_printing = false}/> } else { <SpareSheet/> }
+    <ReplaceDialog/>
     <toasts.ToastList/>
     <tooltips.Tooltips/>
   </div>

@@ -140,6 +140,10 @@ pub fn drag(tab: BrowserTab, millimeters: F64, angles: [F64]) {
 // The whole disc, as it's saved to a file.
 pub fn saved_disc(tab: BrowserTab) -> Disc {
   tab.click("Save to a file")
+  last_download(tab)
+}
+
+pub fn last_download(tab: BrowserTab) -> Disc {
   file = tab.downloads().last() else panic("nothing was downloaded")
   json.try_decode<Disc>(file.text()) else panic("that isn't a disc")
 }

@@ -158,7 +158,7 @@ pub fn redo() {
 }
 
 // Another tab may have saved without this one hearing of it yet.
-fn newest() -> Disc {
+pub fn newest() -> Disc {
   finish()
   @saved.read_again()
   @saved.value

@@ -3,31 +3,19 @@ import icons { Icon }
 import json
 import uploads
 import widgets/toasts
-import ./animals/stable
+import ./replacing
 import ./rules/disc { Disc }
 import ./studio
-
-fn save_file() {
-  Files.download(
-    Files.from_bytes("carousel-disc.json", "application/json", json.encode(studio.disc))
-  )
-}
 
 action open_file(file: File) {
   queue if running
 
   text = await Files.read_text(file)
   if text is some(contents) and json.try_decode<Disc>(contents) is some(opened) {
-    studio.apply(:replace(opened))
+    replacing.replace_disc(:open(opened))
   } else {
     toasts.show("That file isn't a disc that was saved here.", kind: :error)
   }
-}
-
-fn start_over() {
-  if studio.disc == stable.first_disc() { return toasts.show("This is already the first disc.") }
-  studio.apply(:replace(stable.first_disc()))
-  toasts.show("Started over. Undo brings your disc back.")
 }
 
 pub view Toolbar(on.print) {
@@ -38,11 +26,13 @@ pub view Toolbar(on.print) {
     <IconButton label="Redo" disabled={not studio.can_redo} on.click={studio.redo()}>
       <Icon name={icons.redo_2}/>
     </IconButton>
-    <IconButton label="Start over" on.click={start_over()}>
+    <IconButton label="Start over" on.click={replacing.replace_disc(:start_over)}>
       <Icon name={icons.file_plus}/>
     </IconButton>
     <OpenButton/>
-    <IconButton label="Save to a file" on.click={save_file()}><Icon name={icons.save}/></IconButton>
+    <IconButton label="Save to a file" on.click={replacing.save_file(studio.disc)}>
+      <Icon name={icons.save}/>
+    </IconButton>
     <button class="primary" on.click={on.print()}>
       <Icon name={icons.printer}/>"Print the disc"
     </button>

@@ -21,6 +21,7 @@ test "starting over can be undone, even after a second press" {
   tab = open_still()
   tab.click("Remove Horse")
   tab.click("Start over")
+  tab.click("Replace it")
   tab.click("Start over")
   tab.click("Undo")
   expect copies(tab) == ["11", "12"]
