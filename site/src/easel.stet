@@ -8,10 +8,12 @@ import ./studio
 import ./toolbox { Paints, Tools }
 
 pub view Easel() {
+  live fit_note = commentary.fit_note(studio.pictured, studio.selected_index)
+
   <section class="panel" aria-label="One slice">
     <header>
       <h2>"One slice"</h2>
-      <small class="fit muted">{commentary.fit_note(studio.disc, studio.selected_index)}</small>
+      <small class="fit muted">{@fit_note}</small>
       <input
         key={studio.selected.tint}
         class="name"

@@ -68,16 +68,16 @@ view Flashes() {
   }
 
   task paint_card {
-    restart on studio.disc, @width, wipes.count
+    restart on studio.pictured, @width, wipes.count
 
     // Copying a detailed drawing at every move would make the pen stutter, so that waits for a
     // pause.
-    if studio.held_surface == :pad and is_detailed(studio.disc) { await sleep(200ms) }
+    if studio.held_surface == :pad and is_detailed(studio.pictured) { await sleep(200ms) }
     pen = @card else return
 
     // The extra pixels keep thin lines sharp when the card is turned.
     canvas.start(pen, @width * 3 / 2, @width * 3 / 2, diameter)
-    canvas.paint_layers(pen, face(studio.disc))
+    canvas.paint_layers(pen, face(studio.pictured))
     show_flash()
   }
 

@@ -14,6 +14,7 @@ pub view Pad() {
   var pen: CanvasRenderingContext2D? = none
   var width = 1
   var gesture: Gesture? = none
+  live ring = studio.pictured.rings[studio.selected_index]
   live slice = ring_slice(studio.disc, studio.selected_index)
 
   fn watch(element: HTMLCanvasElement) {
@@ -22,9 +23,9 @@ pub view Pad() {
   }
 
   task paint {
-    restart on studio.selected, @slice, @width, wipes.count
+    restart on @ring, @slice, @width, wipes.count
 
-    if @pen is some(pen) { paint_pad(pen, @width, studio.selected, @slice) }
+    if @pen is some(pen) { paint_pad(pen, @width, @ring, @slice) }
   }
 
   fn put_down(at: Point) {

@@ -1,6 +1,10 @@
-import test_tabs { css }
+import json
+import test_tabs { BrowserTab, css }
+import ./animals/stable
+import ./rules/disc { Animal }
+import ./rules/sketches { line }
 import ./looking {
-  color_on_disc, color_on_pad, copies, draw, has_poles, mirror, open_still, patches, slide,
+  color_on_disc, color_on_pad, copies, draw, has_poles, mirror, open_still, paper, patches, slide,
 }
 
 with test_tabs
@@ -69,4 +73,29 @@ test "a lane's lit notch is as far along as its drift" {
   notch = tab.bounding_box(css(".selected .chosen"))
   share = (notch.x + notch.width / 2.0 - lane.x) / lane.width
   expect share.is_near((90.0 + 27.7) / 180.0, 0.01)
+}
+
+// The mirror's colors at places among the outer ring's animals.
+fn outer_ring_colors(tab: BrowserTab) -> List<Text> {
+  List.filled_by(12, i => color_on_disc(tab, mirror, 62.0 + F64(i % 4) * 3.0, 31.0 * F64(i)))
+}
+
+test "a detailed ring's picture changes just when its count of copies does" {
+  set_time_limit(120s)
+  shading = List.filled_by(50, row => line(List.filled_by(100, i => (4 * i - 200, 4 * row - 100))))
+  var detailed = stable.first_disc()
+  detailed.apply(:ring(:sky, :animal(Animal { name: "Horse", drawing: shading })))
+  tab = open_still()
+  tab.store(:unsent, "disc", json.encode(detailed))
+  before = outer_ring_colors(tab)
+  expect before.has("soot") and before.has("sky") and has_poles(tab, mirror, 13)
+  for drift in 29..=39 {
+    tab.type("Drift of Horse", "{drift}")
+    expect copies(tab)[0] == "13" and outer_ring_colors(tab) == before
+  }
+
+  tab.type("Drift of Horse", "40")
+  expect copies(tab)[0] == "14" and has_poles(tab, mirror, 14) and outer_ring_colors(tab) != before
+  tab.set_printing(true)
+  expect has_poles(tab, paper, 14)
 }

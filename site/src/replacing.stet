@@ -71,7 +71,7 @@ pub view ReplaceDialog() {
     >
       <h2>{title}</h2>
       <p id="replacing-warning">
-        "This replaces your disc. Unless it's in a file, it's gone for good once you leave the page."
+        "This replaces your disc. Unless it's in a file, it's lost once you leave the page."
       </p>
       <div class="confirm-buttons">
         <button autofocus on.click={@answer = :keep}>"Keep it"</button>

@@ -30,6 +30,10 @@ var selected_tint: Tint? = none
 pub live held_surface = @grip.map(held => if held is :pointer(surface, _) { surface } else { :pad })
 pub live is_held_by_keys = @grip is some(:keys)
 pub live disc = if @pending is some(change) { changed(@saved.value, change) } else { @saved.value }
+
+// Slow work follows this in place of `disc`, since most moves in the race leave it as it was.
+pub live pictured = @disc.as_pictured()
+
 pub live can_undo = @history.can_undo()
 pub live can_redo = @history.can_redo()
 

@@ -84,7 +84,8 @@ async function openTab(send, url) {
   const { sessionId } = await send("Target.attachToTarget", { targetId, flatten: true })
 
   async function run(expression) {
-    const answer = await send("Runtime.evaluate", { expression, returnByValue: true }, sessionId)
+    const request = { expression, returnByValue: true, awaitPromise: true }
+    const answer = await send("Runtime.evaluate", request, sessionId)
     assert.equal(answer.exceptionDetails?.exception.description, undefined)
     return answer.result.value
   }
@@ -96,16 +97,25 @@ async function openTab(send, url) {
   }
 
   // The place is given as shares of the element's width and height.
-  async function click(selector, across = 0.5, down = 0.5) {
+  async function mouse(type, selector, across, down) {
     const box = await run(`document.querySelector("${selector}").getBoundingClientRect().toJSON()`)
     const at = { x: box.x + across * box.width, y: box.y + down * box.height }
-    for (const type of ["mousePressed", "mouseReleased"]) {
-      const event = { type, ...at, button: "left", clickCount: 1 }
-      await send("Input.dispatchMouseEvent", event, sessionId)
-    }
+    const event = { type, ...at, button: "left", clickCount: 1 }
+    await send("Input.dispatchMouseEvent", event, sessionId)
   }
 
+  async function click(selector, across = 0.5, down = 0.5) {
+    for (const type of ["mousePressed", "mouseReleased"]) await mouse(type, selector, across, down)
+  }
+
+  // The milliseconds that the page's thread has worked. Waiting on a busy machine doesn't count.
+  async function workTime() {
+    const { metrics } = await send("Performance.getMetrics", {}, sessionId)
+    return 1000 * metrics.find((it) => it.name === "TaskDuration").value
+  }
+
+  await send("Performance.enable", { timeDomain: "threadTicks" }, sessionId)
   await send("Page.navigate", { url }, sessionId)
   await expect("document.querySelector('.lane') !== null", true)
-  return { run, expect, click }
+  return { run, expect, mouse, click, workTime }
 }

@@ -148,3 +148,13 @@ test "the dot for the pin is at the very center" {
     expect sample(pieces, Place.polar(0.75, degrees)).color == Ink.gold.color
   }
 }
+
+test "the disc that the preview follows has just the picture of the one that's printed" (
+  animal: Animal,
+  rings: RingCount,
+  slots: Slots,
+  drift: Drift,
+) {
+  disc = disc_of(animal, rings, slots, drift)
+  expect face(disc.as_pictured()) == face(disc)
+}

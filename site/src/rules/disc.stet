@@ -2,7 +2,7 @@
 import json { Json }
 import ../animals/stable
 import ./drawing { Drawing, Ink, Stroke }
-import ./drift { Copies, Drift, Slots, closest_copies }
+import ./drift { Copies, Drift, Slots, closest_copies, lowest_alike }
 import ./layout { max_rings }
 import ./motion { Motion, Movement, Percent }
 
@@ -43,6 +43,18 @@ pub fn Disc.position(self, tint: Tint) -> Int? { @rings.find_where(ring => ring.
 pub fn Disc.copies(self, ring: Ring) -> Copies { closest_copies(@slots, ring.drift) }
 
 pub fn Disc.ring(self, tint: Tint) -> read Ring? { @rings.first_where(ring => ring.tint == tint) }
+
+// A disc with the same picture, which stays the same until a drift changes a count of copies.
+pub fn Disc.as_pictured(self) -> Disc {
+  claim result.slots == @slots and result.rings.size == @rings.size
+  claim every i, ring in @rings {
+    result.rings[i] == Ring { ..ring, drift: result.rings[i].drift }
+      and result.copies(result.rings[i]) == @copies(ring)
+  }
+
+  rings = @rings.map(ring => Ring { ..ring, drift: lowest_alike(@slots, ring.drift) })
+  Disc { slots: @slots, rings }
+}
 
 // One step of the maker's work, which Undo takes back whole.
 pub type Change =

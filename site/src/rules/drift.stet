@@ -65,6 +65,21 @@ pub fn closest_copies(slots: Slots, wanted: Drift) -> Copies {
   }
 }
 
+// One drift to stand for all of those that give the same number of copies.
+pub fn lowest_alike(slots: Slots, wanted: Drift) -> Drift {
+  claim closest_copies(slots, result) == closest_copies(slots, wanted)
+  claim every lower in -max_drift..result {
+    closest_copies(slots, lower) != closest_copies(slots, wanted)
+  }
+
+  copies = closest_copies(slots, wanted)
+  for drift in -max_drift..wanted {
+    if closest_copies(slots, drift) == copies { return drift }
+  }
+
+  wanted
+}
+
 // The drift that this many copies really have, in degrees for each turn of the disc.
 pub fn drift_of(slots: Slots, copies: Copies) -> F64 { 360.0 * F64(copies - slots) / F64(copies) }
 

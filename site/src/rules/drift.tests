@@ -35,3 +35,8 @@ test "there's a notch for each count that can be reached" {
   expect notches(12).map(notch => notch.copies) == [10, 11, 12, 13, 14, 15, 16]
   expect notches(8).map(notch => notch.drift.round()) == [-90.0, -51.0, 0.0, 40.0, 72.0, 90.0]
 }
+
+test "every drift that gives thirteen copies on twelve slots has the same one stand for it" {
+  for drift in 14..=39 { expect lowest_alike(12, drift) == 14 }
+  expect lowest_alike(12, 40) == 40
+}
