@@ -1,10 +1,11 @@
 // The scale that's laid over a ring while it's dragged. It's no part of the disc's own picture.
 import ./rules/drift { max_drift, notches }
-import ./rules/layout { disc_radius, millimeter }
+import ./rules/layout { disc_radius }
 import ./rules/push { Push }
 import ./studio
 
-const half = disc_radius / millimeter
+// The scale has units of its own, so that its numbers look the same on a disc of any size.
+const half = 90
 
 pub view Dial(push: Push) {
   live chosen = studio.disc.ring(push.tint).map(ring => studio.disc.copies(ring))
@@ -25,7 +26,9 @@ pub view Dial(push: Push) {
 }
 
 // The scale follows the ring's outer edge, where it hides little of the animals.
-fn radius(push: Push) -> F64 { F64(push.band.outer) / F64(millimeter) + 2.0 }
+fn radius(push: Push) -> F64 {
+  F64(half * push.band.outer) / F64(disc_radius(push.band.size)) + 2.0
+}
 
 fn on_ring(push: Push, drift: F64) -> (F64, F64) {
   angle = (push.origin + drift).to_radians()

@@ -11,8 +11,6 @@ import ./spin
 import ./studio
 import ./wipes
 
-const diameter = 2 * disc_radius
-
 pub view Mirror() {
   var push: Push? = none
 
@@ -48,7 +46,8 @@ pub view Mirror() {
 }
 
 fn on_face(event: PointerEvent) -> (F64, F64) {
-  ((event.x / event.width - 0.5) * F64(diameter), (event.y / event.height - 0.5) * F64(diameter))
+  diameter = F64(2 * disc_radius(studio.disc.size))
+  ((event.x / event.width - 0.5) * diameter, (event.y / event.height - 0.5) * diameter)
 }
 
 fn is_detailed(disc: Disc) -> Bool {
@@ -76,7 +75,7 @@ view Flashes() {
     pen = @card else return
 
     // The extra pixels keep thin lines sharp when the card is turned.
-    canvas.start(pen, @width * 3 / 2, @width * 3 / 2, diameter)
+    canvas.start(pen, @width * 3 / 2, @width * 3 / 2, 2 * disc_radius(studio.pictured.size))
     canvas.paint_layers(pen, face(studio.pictured))
     show_flash()
   }
@@ -89,9 +88,11 @@ view Flashes() {
 
   fn show_flash() {
     (some(pen), some(painted)) = (@glass, @card) else return
-    canvas.start(pen, @width, @width, diameter)
+
+    // The card fills the glass, whatever the disc's size.
+    canvas.start(pen, @width, @width, 2)
     pen.rotate(radians(spin.flash))
-    pen.draw_image(painted.canvas, -disc_radius, -disc_radius, diameter, diameter)
+    pen.draw_image(painted.canvas, -1, -1, 2, 2)
   }
 
   <canvas hidden on.mount={@card = element.get_context("2d")}></canvas>

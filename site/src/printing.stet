@@ -5,7 +5,7 @@ import widgets/dialog
 import ./picture/canvas
 import ./picture/face { face }
 import ./picture/svg { svg_file }
-import ./rules/layout { disc_radius, millimeter }
+import ./rules/layout { disc_radius }
 import ./studio
 import ./wipes
 
@@ -41,7 +41,7 @@ view Sheet(is_on_screen: Bool) {
   // The face is printed reversed, so that the mirror shows what the preview did.
   fn paint(pixels: Int) {
     pen = @paper else return
-    canvas.start(pen, pixels, pixels, 2 * disc_radius)
+    canvas.start(pen, pixels, pixels, 2 * disc_radius(studio.disc.size))
     pen.scale(-1, 1)
     canvas.paint_layers(pen, face(studio.disc))
   }
@@ -58,7 +58,7 @@ view Sheet(is_on_screen: Bool) {
     paint(screen_pixels)
   }
 
-  <div class="sheet" style.--diameter="{2 * disc_radius / millimeter}mm">
+  <div class="sheet" style.--diameter="{studio.disc.size}mm">
     <canvas role="img" aria-label="The disc on paper" on.mount={watch(element)}></canvas>
     <Instructions/>
   </div>

@@ -6,7 +6,7 @@ import ../rules/drawing { Ink }
 import ../rules/drift { Slots, closest_copies }
 import ../rules/engraving { Mark, engrave, pole, ring_slice }
 import ../rules/fit { RingSlice }
-import ../rules/layout { band, disc_radius, slot_bottom, slot_width }
+import ../rules/layout { DiscSize, band, disc_radius, in_proportion, slot_bottom, slot_gap }
 import ./room { has_room, room_halfway, stays_in }
 import ./shapes { Layer, Pair, Shape, circle }
 
@@ -23,7 +23,7 @@ pub fn face(disc: Disc) -> List<Layer> {
     is_ornamental(layer) or any index in 0..disc.rings.size { copies(disc, index).has(layer) }
   }
 
-  var layers = rim(disc.slots)
+  var layers = rim(disc)
   for index, ring in disc.rings {
     invariant every done in 0..index {
       every layer in copies(disc, done) { layers.has(layer) }
@@ -33,11 +33,12 @@ pub fn face(disc: Disc) -> List<Layer> {
       is_ornamental(layer) or any done in 0..index { copies(disc, done).has(layer) }
     }
 
-    layers.push(edged_plate(ring_slice(disc, index).band.outer, ring.tint.color))
+    layers.push(edged_plate(disc.size, ring_slice(disc, index).band.outer, ring.tint.color))
     layers.append(copies(disc, index))
   }
 
-  layers + canopy(disc.slots, band(disc.rings.size, disc.rings.size - 1).inner)
+  hub = band(disc.size, disc.rings.size, disc.rings.size - 1).inner
+  layers + canopy(disc.size, disc.slots, hub)
 }
 
 spec fn is_ornamental(layer: Layer) -> Bool {
@@ -118,14 +119,15 @@ proof fn shown_inside(shape: Shape, mark: Mark, slice: RingSlice) {
 }
 
 // The edge is inside the radius, so that it covers nothing of the ring outside.
-fn edged_plate(radius: Int, color: Literal) -> Layer {
+fn edged_plate(size: DiscSize, radius: Int, color: Literal) -> Layer {
+  half_edge = in_proportion(size, 200)
   Layer {
     shapes: [
       Shape {
-        outline: :ornament(circle(radius - 200)),
+        outline: :ornament(circle(radius - half_edge)),
         fill: color,
         stroke: "#c99a3c",
-        width: 400,
+        width: 2 * half_edge,
       },
     ],
   }
@@ -133,44 +135,44 @@ fn edged_plate(radius: Int, color: Literal) -> Layer {
 
 // The ornaments here and on the canopy are repeated once for each slot, so they seem to stand still
 // while the animals race past.
-fn rim(slots: Slots) -> List<Layer> {
+fn rim(disc: Disc) -> List<Layer> {
   claim result.all(is_ornamental)
 
-  card = Layer { shapes: [Shape { outline: :ornament(scissor_line(slots)), fill: rim_color }] }
+  (slots, out) = (disc.slots, disc_radius(disc.size) - 6500)
+  card = Layer { shapes: [Shape { outline: :ornament(scissor_line(disc)), fill: rim_color }] }
   lamps: List<Shape> = [
-    lamp(full_turn / slots * 3 / 10, 900, :ivory),
-    lamp(full_turn / slots * 5 / 10, 1900, :gold),
-    lamp(full_turn / slots * 7 / 10, 900, :ivory),
+    lamp(out, full_turn / slots * 3 / 10, 900, :ivory),
+    lamp(out, full_turn / slots * 5 / 10, 1900, :gold),
+    lamp(out, full_turn / slots * 7 / 10, 900, :ivory),
   ]
 
   [card] + evenly_spaced(slots).map(angle => Layer { angle, shapes: lamps })
 }
 
-fn lamp(angle: Int, radius: Int, ink: Ink) -> Shape {
-  (x, y) = turned(0, 83_500, angle)
+fn lamp(out: Int, angle: Int, radius: Int, ink: Ink) -> Shape {
+  (x, y) = turned(0, out, angle)
   Shape { outline: :ornament(circle(radius, x: x, y: y)), fill: ink.color }
 }
 
 // The line that the scissors follow. The slots are real gaps in it, and aren't painted on.
-fn scissor_line(slots: Slots) -> Text {
-  half = slot_width / 2
-  top = (disc_radius * disc_radius - half * half).isqrt()
+fn scissor_line(disc: Disc) -> Text {
+  (slots, radius, bottom) = (disc.slots, disc_radius(disc.size), slot_bottom(disc.size))
+  half = slot_gap(disc.slot_width) / 2
+  top = (radius * radius - half * half).isqrt()
   var path = "M{at(half, top, 0)}"
   for angle in evenly_spaced(slots) {
-    path.add(
-      "L{at(half, slot_bottom, angle)}L{at(-half, slot_bottom, angle)}L{at(-half, top, angle)}"
-    )
-    path.add("A{disc_radius} {disc_radius} 0 0 0 {at(half, top, angle - full_turn / slots)}")
+    path.add("L{at(half, bottom, angle)}L{at(-half, bottom, angle)}L{at(-half, top, angle)}")
+    path.add("A{radius} {radius} 0 0 0 {at(half, top, angle - full_turn / slots)}")
   }
 
   path + "Z"
 }
 
 // The striped hub, with a dot for the pin.
-fn canopy(slots: Slots, radius: Int) -> List<Layer> {
+fn canopy(size: DiscSize, slots: Slots, radius: Int) -> List<Layer> {
   claim result.all(is_ornamental)
 
-  length = radius - 400
+  length = radius - in_proportion(size, 400)
   half_angle = full_turn / slots / 4
   stripe = Shape {
     outline: :ornament(
@@ -180,8 +182,9 @@ fn canopy(slots: Slots, radius: Int) -> List<Layer> {
   }
 
   stripes = evenly_spaced(slots).map(angle => Layer { angle, shapes: [stripe] })
-  pin = Layer { shapes: [Shape { outline: :ornament(circle(700)), fill: Ink.soot.color }] }
-  [edged_plate(radius, Ink.ivory.color)] + stripes + [edged_plate(5000, Ink.gold.color), pin]
+  boss = edged_plate(size, in_proportion(size, 5000), Ink.gold.color)
+  dot = Shape { outline: :ornament(circle(in_proportion(size, 700))), fill: Ink.soot.color }
+  [edged_plate(size, radius, Ink.ivory.color)] + stripes + [boss, Layer { shapes: [dot] }]
 }
 
 fn at(across: Int, out: Int, angle: Int) -> Text {

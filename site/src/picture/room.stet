@@ -46,8 +46,8 @@ pub spec fn is_harmless(slice: RingSlice, x: Int, y: Int, parts: Int) -> Bool {
   squared = x * x + y * y
   (inner, outer) = (slice.band.inner * parts, slice.band.outer * parts)
 
-  // The slots begin 79 mm out.
-  is_clear_of_slots = is_within(x, y, 77_000 * parts)
+  // The slots are 11 mm deep, and the ink is at least 2 mm further in.
+  is_clear_of_slots = is_within(x, y, (500 * slice.band.size - 13_000) * parts)
   is_in_its_ring = inner * inner <= squared <= outer * outer
 
   // It's within 3.1 / copies radians of the center line, and the sides are at pi / copies.

@@ -5,10 +5,11 @@ import ../rules/layout { disc_radius, millimeter }
 import ./face { face }
 import ./shapes { Shape }
 
-const half_width = disc_radius + 5 * millimeter
+const margin = 5 * millimeter
 
 // Like the printout, this is reversed, so that the mirror turns it the right way round.
 pub fn svg_file(disc: Disc) -> Text {
+  half_width = disc_radius(disc.size) + margin
   size = "{2 * half_width / millimeter}mm"
   var text = "<svg xmlns='http://www.w3.org/2000/svg' width='{size}' height='{size}'"
   text.add(" viewBox='{-half_width} {-half_width} {2 * half_width} {2 * half_width}'>\n")

@@ -1,21 +1,35 @@
+import codec
 import math { pi }
+import sha256 { sha256 }
 import ../animals/stable
 import ../rules/commentary { fit_note }
 import ../rules/disc { Animal, Ring, Tint }
 import ../rules/drawing { Ink, Stroke }
 import ../rules/drift { Drift, Slots, max_slots, min_slots }
-import ../rules/layout { RingCount }
+import ../rules/layout { DiscSize, RingCount, SlotWidth }
 import ../rules/motion { Motion }
 import ../rules/sketches { line }
 import ./ruler { Piece, Place, read_svg, sample }
 
-// The edges of the rings in millimeters, from the rim inward, for each number of rings.
+// The edges of a 180 mm disc's rings, from the rim inward, for each number of rings.
 const edges: List<List<F64>> = [
   [77.0, 48.0],
   [77.0, 52.0, 29.0],
   [77.0, 56.0, 35.0, 20.0],
   [77.0, 59.0, 42.0, 28.0, 16.0],
 ]
+
+// The outer and inner edges of a ring, in millimeters.
+fn edges_of(disc: Disc, index: Int) -> (F64, F64) {
+  (all, scale) = (edges[disc.rings.size - 1], (F64(disc.size) / 2.0 - 13.0) / 77.0)
+  (all[index] * scale, all[index + 1] * scale)
+}
+
+fn resized(take disc: Disc, size: DiscSize, slot_width: SlotWidth = 3) -> Disc {
+  disc.apply(:size(size))
+  disc.apply(:slot_width(slot_width))
+  disc
+}
 
 // No ornament has these inks, so each tells one ring's animal from the rest of the disc.
 const ring_inks: List<Ink> = [:leaf, :peacock, :blush, :chestnut]
@@ -40,7 +54,7 @@ fn in_ink(pieces: [Piece], ink: Ink) -> List<Piece> {
 fn expect_clear(disc: Disc) {
   pieces = read_svg(svg_file(disc))
   for index, ring in disc.rings {
-    (outer, inner) = (edges[disc.rings.size - 1][index], edges[disc.rings.size - 1][index + 1])
+    (outer, inner) = edges_of(disc, index)
     (copies, strokes) =
       (disc.copies(ring), ring.animal.drawing.count(it => not it.points.is_empty()))
     drawn = in_ink(pieces, ring_inks[index])
@@ -65,8 +79,9 @@ test "the file's ink never touches a slot, another ring or its neighbor" (
   rings: RingCount,
   slots: Slots,
   drift: Drift,
+  size: DiscSize,
 ) {
-  expect_clear(disc_of(animal, rings, slots, drift))
+  expect_clear(resized(disc_of(animal, rings, slots, drift), size))
 }
 
 test "nor does a frame with sharp corners, in the widest pen and the wildest motion" {
@@ -78,11 +93,13 @@ test "nor does a frame with sharp corners, in the widest pen and the wildest mot
 
   motion = each(Motion {}, Motion { bob: 100, lean: 100, stretch: 100, stride: 100 })
   (slots, drift) = each((8, -90), (16, 90))
-  expect_clear(disc_of(Animal { drawing: [frame], motion }, each(1, 2, 3, 4), slots, drift))
+  disc = disc_of(Animal { drawing: [frame], motion }, each(1, 2, 3, 4), slots, drift)
+  expect_clear(resized(disc, each(120, 180, 350)))
 }
 
 test "nor does any carved animal" {
-  expect_clear(disc_of(stable.animals[each(0..stable.animals.size)], 4, 12, 28))
+  disc = disc_of(stable.animals[each(0..stable.animals.size)], 4, 12, 28)
+  expect_clear(resized(disc, each(120, 180, 350)))
 }
 
 test "a line and a dot have their real sizes, and are reversed" {
@@ -109,36 +126,75 @@ test "a drawing that's too tall fills its ring's height, at the size that the no
 
 test "each ring's paper runs from edge to edge, and no ornament covers its animals" {
   rings = each(1, 2, 3, 4)
-  pieces = read_svg(svg_file(disc_of(Animal { drawing: [line([(0, 0)])] }, rings, 9, 0)))
+  disc = resized(disc_of(Animal { drawing: [line([(0, 0)])] }, rings, 9, 0), each(120, 180, 350))
+  pieces = read_svg(svg_file(disc))
   for index in 0..rings {
-    (outer, inner) = (edges[rings - 1][index], edges[rings - 1][index + 1])
+    (outer, inner) = edges_of(disc, index)
+    gilt = 0.4 * (F64(disc.size) / 2.0 - 13.0) / 77.0
     for copy_angle in 0..360 by 40 {
       degrees = F64(copy_angle)
       expect sample(pieces, Place.polar((inner + outer) / 2.0, degrees)).color
         == ring_inks[index].color
-      for radius in [inner + 0.05, outer - 0.45] {
+      for radius in [inner + 0.05, outer - gilt - 0.05] {
         expect sample(pieces, Place.polar(radius, degrees)).color == Tint.all[index].color
       }
     }
   }
 }
 
-test "any number of slots are evenly spaced, 3 mm wide and 11 mm deep, with nothing in them" {
+test "any number of slots are evenly spaced, as wide as was chosen and 11 mm deep, with nothing in them" {
   slots = each(min_slots..=max_slots)
-  pieces = read_svg(svg_file(disc_of(Animal {}, 1, slots, 0)))
-  expect pieces[0].line.all(at => 78.999 <= at.radius() <= 90.001)
+  cut: (DiscSize, SlotWidth) = each((180, 3), (120, 6), (300, 3), (350, 1), (190, 4.5))
+  (rim, half) = (F64(cut.0) / 2.0, F64(cut.1) / 2.0)
+  pieces = read_svg(svg_file(resized(disc_of(Animal {}, 1, slots, 0), cut.0, slot_width: cut.1)))
+  expect pieces[0].line.all(at => rim - 11.001 <= at.radius() <= rim + 0.001)
   for slot in 0..slots {
     degrees = 360.0 * F64(slot) / F64(slots)
-    for out in [79.05, 82.0, 83.5, 85.0, 89.8] {
-      for across in [-1.55, -1.45, 0.0, 1.45, 1.55] {
+    for depth in [10.95, 8.0, 6.5, 5.0, 0.2] {
+      out = rim - depth
+      for across in [-half - 0.05, -half + 0.05, 0.0, half - 0.05, half + 0.05] {
         at = Place.polar(out.hypot(across), degrees + across.atan2(out).to_degrees())
-        expect (sample(pieces, at).color == "clear") == (across.abs() < 1.5)
+        expect (sample(pieces, at).color == "clear") == (across.abs() < half)
       }
     }
 
-    expect sample(pieces, Place.polar(78.95, degrees)).color != "clear"
-    expect sample(pieces, Place.polar(89.9, degrees + 180.0 / F64(slots))).color != "clear"
+    expect sample(pieces, Place.polar(rim - 11.05, degrees)).color != "clear"
+    expect sample(pieces, Place.polar(rim - 0.1, degrees + 180.0 / F64(slots))).color != "clear"
   }
+}
+
+// Where each ring's paper begins, and then the hub's, to a tenth of a millimeter.
+fn measured_edges(disc: Disc) -> List<Text> {
+  plates = read_svg(svg_file(disc)).filter(piece => piece.stroke == "#c99a3c")
+  plates[..=disc.rings.size].map(plate => (plate.middle.radius() + plate.half_width).to_fixed(1))
+}
+
+test "a 300 mm disc is one file with a 5 mm margin, and its rings keep their proportions" {
+  disc = resized(stable.first_disc(), 300)
+  expect svg_file(disc).contains("width='310mm' height='310mm'")
+  expect measured_edges(disc) == ["137.0", "99.6", "62.3", "35.6"]
+}
+
+test "so do four rings on the smallest disc, which still hold their animals" {
+  disc = resized(disc_of(stable.animals[4], 4, 16, 50), 120, slot_width: 6)
+  expect measured_edges(disc) == ["47.0", "36.0", "25.6", "17.1", "9.8"]
+  expect_clear(disc)
+}
+
+test "the poles and the hub keep their proportions too" {
+  pieces = read_svg(svg_file(resized(stable.first_disc(), 350)))
+  [.., boss, dot] = pieces else panic("the file is empty")
+  pole = in_ink(pieces, :gold).first_where(it => it.fill is none) else panic("there's no pole")
+
+  // Each is 162 / 77 of what it is at 180 mm.
+  expect (2.0 * pole.half_width).is_near(1.6, 0.005)
+  expect (boss.middle.radius() + boss.half_width).is_near(10.52, 0.005)
+  expect dot.middle.radius().is_near(1.47, 0.005)
+}
+
+test "the first disc's file is just what it was before there was a choice of size" {
+  expect codec.hex(sha256(svg_file(stable.first_disc()).bytes))
+    == "a2ab62446f853c29c2df8877554341d99c79ea7fe07173f74a9b2bdffe3111a6"
 }
 
 test "the dot for the pin is at the very center" {
@@ -154,7 +210,9 @@ test "the disc that the preview follows has just the picture of the one that's p
   rings: RingCount,
   slots: Slots,
   drift: Drift,
+  size: DiscSize,
+  slot_width: SlotWidth,
 ) {
-  disc = disc_of(animal, rings, slots, drift)
+  disc = resized(disc_of(animal, rings, slots, drift), size, slot_width: slot_width)
   expect face(disc.as_pictured()) == face(disc)
 }

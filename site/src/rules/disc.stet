@@ -3,7 +3,7 @@ import json { Json }
 import ../animals/stable
 import ./drawing { Drawing, Ink, Stroke }
 import ./drift { Copies, Drift, Slots, closest_copies, lowest_alike }
-import ./layout { max_rings }
+import ./layout { DiscSize, SlotWidth, max_rings }
 import ./motion { Motion, Movement, Percent }
 
 // The color of a ring's paper. No two rings share one, so it also identifies a ring as it's moved.
@@ -21,8 +21,14 @@ pub data Animal is Json { name: Text = "", drawing: Drawing = [], motion: Motion
 // `drift` is what the maker asked for, which the ring matches as nearly as it can.
 pub data Ring is Json { key tint: Tint, animal: Animal, drift: Drift = 0, has_pole: Bool = false }
 
-// The rings are listed from the rim inward.
-pub type Disc { pub readonly slots: Slots, pub readonly rings: List<Ring> }
+// The rings are listed from the rim inward. A disc that was saved before there was a choice of size
+// or slot width gets the defaults.
+pub type Disc {
+  pub readonly size: DiscSize = 180,
+  pub readonly slot_width: SlotWidth = 3,
+  pub readonly slots: Slots,
+  pub readonly rings: List<Ring>,
+}
   claim 1 <= @rings.size <= max_rings
   // allow(slow-guard): A disc has at most four rings.
   claim every later in 0..@rings.size {
@@ -46,6 +52,7 @@ pub fn Disc.ring(self, tint: Tint) -> read Ring? { @rings.first_where(ring => ri
 
 // A disc with the same picture, which stays the same until a drift changes a count of copies.
 pub fn Disc.as_pictured(self) -> Disc {
+  claim result.size == @size and result.slot_width == @slot_width
   claim result.slots == @slots and result.rings.size == @rings.size
   claim every i, ring in @rings {
     result.rings[i] == Ring { ..ring, drift: result.rings[i].drift }
@@ -53,11 +60,13 @@ pub fn Disc.as_pictured(self) -> Disc {
   }
 
   rings = @rings.map(ring => Ring { ..ring, drift: lowest_alike(@slots, ring.drift) })
-  Disc { slots: @slots, rings }
+  Disc { size: @size, slot_width: @slot_width, slots: @slots, rings }
 }
 
 // One step of the maker's work, which Undo takes back whole.
 pub type Change =
+  | size(DiscSize)
+  | slot_width(SlotWidth)
   | slots(Slots)
   | ring(Tint, RingChange)
   | add(Ring)
@@ -94,6 +103,22 @@ pub fn Disc.apply(edit self, change: Change) {
       and every i, ring in old @rings { ring.tint == tint or @rings[i] == ring }
   }
 
+  // The size and the slots' width are set as they were asked for, and only by asking. That changes
+  // no drawing, drift or count of copies.
+  claim if change is :size(size) {
+    @size == size
+  } else {
+    change is :replace(_) or @size == old @size
+  }
+
+  claim if change is :slot_width(width) {
+    @slot_width == width
+  } else {
+    change is :replace(_) or @slot_width == old @slot_width
+  }
+
+  claim if change is :size(_) | :slot_width(_) { @slots == old @slots and @rings == old @rings }
+
   // The race is set as it was asked for, and that changes no drawing.
   claim if change is :slots(slots) { @slots == slots and @rings == old @rings }
   claim if change is :ring(tint, :drift(drift)) {
@@ -124,6 +149,8 @@ pub fn Disc.apply(edit self, change: Change) {
   }
 
   match change {
+    :size(size) => @size = size
+    :slot_width(width) => @slot_width = width
     :slots(slots) => @slots = slots
     :ring(tint, ring_change) => if @position(tint) is some(i) { @rings[i].apply(ring_change) }
     :add(ring) => @add(ring)

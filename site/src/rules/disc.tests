@@ -45,3 +45,23 @@ test "Clear removes a name only if it's exactly one of the carved animals'" {
     expect name_after_clear(name) == name
   }
 }
+
+fn read_with(fields: Str) -> Disc? {
+  json.try_decode<Disc>(`{"slots":12,` + fields + `"rings":[{"tint":"sky","animal":{}}]}`)
+}
+
+test "a file gives the size and the slots' width in millimeters, or else they're 180 and 3" {
+  expect read_with(`"size":350,"slot_width":1.5,`) is some(Disc { size: 350, slot_width: 1.5, .. })
+  expect read_with(`"size":120,"slot_width":6,`) is some(Disc { size: 120, slot_width: 6, .. })
+  expect read_with("") is some(Disc { size: 180, slot_width: 3, .. })
+}
+
+test "a size or a width that isn't offered can't be read" {
+  for size in ["110", "185", "360", "180.5", "0", "-180", "null"] {
+    expect read_with(`"size":` + "{size},") is none
+  }
+
+  for width in ["0.5", "6.5", "1.2", "1.51", "1.499", "0", "-3", "null"] {
+    expect read_with(`"slot_width":` + "{width},") is none
+  }
+}

@@ -4,7 +4,7 @@ import ./disc { Disc }
 import ./drawing { Drawing, Ink, Stroke }
 import ./drift { closest_copies }
 import ./fit { Fitting, Reach, RingSlice, Spot, fit }
-import ./layout { band, slot_bottom, slot_margin }
+import ./layout { band, in_proportion, slot_bottom, slot_margin }
 import ./motion { poses }
 
 // A stroke as it's printed. Its ink spreads by `reach` to each side.
@@ -17,10 +17,13 @@ pub fn ring_slice(disc: Disc, index: Int) -> RingSlice {
   require 0 <= index < disc.rings.size
 
   claim never panics
-  claim result.band == band(disc.rings.size, index)
+  claim result.band == band(disc.size, disc.rings.size, index)
   claim result.copies == closest_copies(disc.slots, disc.rings[index].drift)
 
-  RingSlice { band: band(disc.rings.size, index), copies: disc.copies(disc.rings[index]) }
+  RingSlice {
+    band: band(disc.size, disc.rings.size, index),
+    copies: disc.copies(disc.rings[index]),
+  }
 }
 
 // A ring's animal in each of its poses, and the one size that they're all drawn at.
@@ -106,9 +109,10 @@ fn mark_of(stroke: Stroke, fitting: Fitting) -> Mark {
 pub fn pole(slice: RingSlice) -> Mark {
   claim result.is_inside(slice)
 
-  foot = Spot { across: 0, out: slice.band.inner + 400 }
-  top = Spot { across: 0, out: slice.band.outer - 400 }
-  Mark { ink: :gold, reach: 380, is_filled: false, spots: [foot, top] }
+  (inset, reach) = (in_proportion(slice.band.size, 400), in_proportion(slice.band.size, 380))
+  foot = Spot { across: 0, out: slice.band.inner + inset }
+  top = Spot { across: 0, out: slice.band.outer - inset }
+  Mark { ink: :gold, reach, is_filled: false, spots: [foot, top] }
 }
 
 pub fn Mark.is_inside(self, slice: RingSlice) -> Bool {
@@ -121,7 +125,7 @@ pub proof fn ink_never_touches_a_slot(slice: RingSlice, spot: Spot, reach: Reach
   require slice.holds(spot, reach)
   require -reach <= x - spot.across <= reach, -reach <= y - spot.out <= reach
 
-  spec limit = slot_bottom - slot_margin
+  spec limit = slot_bottom(slice.band.size) - slot_margin
   claim x * x + y * y <= limit * limit
 
   // Nor does it stray into another ring.

@@ -1,26 +1,34 @@
 import math { pi }
 import ./disc { Animal, Ring, Tint }
 import ./drift { Drift, Slots }
-import ./layout { RingCount }
+import ./layout { DiscSize, RingCount }
 import ./motion { Motion }
 import ./sketches { line }
 
-fn disc_of(animal: Animal, rings: RingCount, slots: Slots, drift: Drift) -> Disc {
+fn disc_of(
+  animal: Animal,
+  rings: RingCount,
+  slots: Slots,
+  drift: Drift,
+  size: DiscSize = 180,
+) -> Disc {
   var disc = Disc(slots, Ring { tint: :cream, animal, drift })
   for tint in Tint.all[1..rings] { disc.add(Ring { tint, animal, drift }) }
+  disc.apply(:size(size))
   disc
 }
 
 // This measures with real trigonometry, and shares nothing with `RingSlice.holds`.
 fn expect_clear(disc: Disc) {
   for index in 0..disc.rings.size {
-    space = band(disc.rings.size, index)
+    space = band(disc.size, disc.rings.size, index)
     figures = engrave(disc, index)
     for mark in figures.flat_map(figure => figure.marks) {
       for spot in mark.spots {
         (x, y, reach) = (F64(spot.across), F64(spot.out), F64(mark.reach))
         radius = x.hypot(y)
-        expect F64(space.inner) <= radius - reach and radius + reach <= F64(space.outer) <= 77_000.0
+        expect F64(space.inner) <= radius - reach
+        expect radius + reach <= F64(space.outer) <= F64(500 * disc.size - 13_000)
         expect x.abs().atan2(y) + (reach / radius).asin() < pi / F64(figures.size)
       }
     }
@@ -32,16 +40,21 @@ test "no copy touches a slot, another ring or its neighbor" (
   rings: RingCount,
   slots: Slots,
   drift: Drift,
+  size: DiscSize,
 ) {
-  expect_clear(disc_of(animal, rings, slots, drift))
+  expect_clear(disc_of(animal, rings, slots, drift, size: size))
 }
 
 test "nor does a frame round the whole pad, in the widest pen and the wildest motion" {
   frame = line([(-300, -200), (300, -200), (300, 200), (-300, 200)], width: 60)
   motion = Motion { bob: 100, lean: 100, stretch: 100, stride: 100 }
-  expect_clear(
-    disc_of(Animal { drawing: [frame], motion }, each(1, 2, 3, 4), each(8, 16), each(-90, 90))
-  )
+  (animal, size) = (Animal { drawing: [frame], motion }, each(120, 180, 350))
+  expect_clear(disc_of(animal, each(1, 2, 3, 4), each(8, 16), each(-90, 90), size: size))
+}
+
+test "nor does the largest drawing that a file may hold, in the smallest slice" {
+  frame = line([(-1000, -1000), (1000, -1000), (1000, 1000), (-1000, 1000)], width: 60)
+  expect_clear(disc_of(Animal { drawing: [frame] }, 4, 16, 90, size: 120))
 }
 
 test "each copy is the next pose of the drawing" {

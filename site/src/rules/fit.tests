@@ -2,7 +2,7 @@ import ./sketches { line }
 
 // This band is 18 mm high, so its full scale is 50.
 fn slice_of(copies: Copies) -> RingSlice {
-  RingSlice { band: Band { inner: 41_000, outer: 59_000 }, copies }
+  RingSlice { band: Band { size: 180, inner: 41_000, outer: 59_000 }, copies }
 }
 
 test "a small drawing keeps its size, and goes to the middle of its slice" {

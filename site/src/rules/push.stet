@@ -18,7 +18,7 @@ pub type Push {
 // Takes hold of the ring at a place on the disc's face, if there's one there.
 pub fn Push.begin(disc: Disc, x: F64, y: F64) -> Push? {
   for index, ring in disc.rings {
-    space = band(disc.rings.size, index)
+    space = band(disc.size, disc.rings.size, index)
     if F64(space.inner) <= x.hypot(y) <= F64(space.outer) {
       return Push {
         tint: ring.tint,
