@@ -8,6 +8,7 @@ import ./mirror { Mirror }
 import ./printing { PrintDialog, SpareSheet }
 import ./race { Race }
 import ./replacing { ReplaceDialog }
+import ./sizing { Sizing }
 import ./spin { SpinControls }
 import ./studio
 import ./toolbar { Toolbar }
@@ -39,7 +40,7 @@ view Page() {
         <Mirror/>
         <SpinControls/>
       </section>
-      <div class="bench"><Easel/><Race/></div>
+      <div class="bench"><Easel/><Race/><Sizing/></div>
     </main>
     if @is_printing { <PrintDialog on.close={@is_printing = false}/> } else { <SpareSheet/> }
     <ReplaceDialog/>

@@ -2,11 +2,11 @@ import codec
 import math { pi }
 import sha256 { sha256 }
 import ../animals/stable
-import ../rules/commentary { fit_note }
+import ../rules/commentary { fit_note, slot_note }
 import ../rules/disc { Animal, Ring, Tint }
 import ../rules/drawing { Ink, Stroke }
 import ../rules/drift { Drift, Slots, max_slots, min_slots }
-import ../rules/layout { DiscSize, RingCount, SlotWidth }
+import ../rules/layout { DiscSize, RingCount, SlotWidth, slot_widths }
 import ../rules/motion { Motion }
 import ../rules/sketches { line }
 import ./ruler { Piece, Place, read_svg, sample }
@@ -160,6 +160,20 @@ test "any number of slots are evenly spaced, as wide as was chosen and 11 mm dee
 
     expect sample(pieces, Place.polar(rim - 11.05, degrees)).color != "clear"
     expect sample(pieces, Place.polar(rim - 0.1, degrees + 180.0 / F64(slots))).color != "clear"
+  }
+}
+
+test "the figures are those of the slots in the file, at every size and width" {
+  (size, slots) = (120 + 10 * each(0..24), each(min_slots..=max_slots))
+  for width in slot_widths {
+    disc = resized(disc_of(Animal {}, 1, slots, 0), size, slot_width: width)
+
+    // The scissors begin at a slot's mouth, and go down one side of it and across its bottom.
+    [mouth, corner, other_corner, ..] = read_svg(svg_file(disc))[0].line else panic("it's uncut")
+    angle = corner.distance(other_corner) / ((mouth.radius() + corner.y.abs()) / 2.0)
+    (degrees, percent) = (angle * 180.0 / pi, 100.0 * F64(slots) * angle / (2.0 * pi))
+    expect slot_note(disc)
+      == "A slot is open for {degrees.to_fixed(1)}°, and the slots pass {percent.to_fixed(0)}% of the light."
   }
 }
 

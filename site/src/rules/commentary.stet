@@ -2,6 +2,7 @@
 import ./disc { Disc, Ring }
 import ./drift { drift_of }
 import ./engraving { fitted_poses }
+import ./exposure { light, open_angle }
 
 // An animal that has no name goes by its ring's color.
 pub fn name(ring: Ring) -> Text {
@@ -50,4 +51,10 @@ pub fn outlook(disc: Disc) -> Text {
 
   gain = drift_of(disc.slots, disc.copies(leader)) - drift_of(disc.slots, disc.copies(last))
   "{name(leader)} laps {name(last)} every {(360.0 / gain).to_fixed(1)} turns of the disc."
+}
+
+pub fn slot_note(disc: Disc) -> Text {
+  (degrees, percent) =
+    (open_angle(disc).to_degrees().to_fixed(1), (100.0 * light(disc)).to_fixed(0))
+  "A slot is open for {degrees}°, and the slots pass {percent}% of the light."
 }

@@ -12,6 +12,8 @@ pub type DiscSize = Int where min_size <= it <= max_size and it % size_step == 0
 pub type Millimeters = Decimal(1)
 pub type SlotWidth = Millimeters where 10 <= it.units <= 60 and it.units % 5 == 0
 
+pub const slot_widths: List<SlotWidth> = [1, 1.5, 2, 2.5, 3, 3.5, 4, 4.5, 5, 5.5, 6]
+
 pub fn disc_radius(size: DiscSize) -> Int { size * millimeter / 2 }
 
 // A slot is a notch in the rim, which scissors can cut.
