@@ -1,5 +1,6 @@
 #!/usr/bin/env node
-// Times the moves that change no count of copies, on a plain disc and on detailed ones.
+// Times the moves that change no count of copies, on a plain disc and on detailed ones, and
+// counts the work of a flash.
 import assert from "node:assert/strict"
 import { test } from "node:test"
 import { withBrowser } from "./support/chromium.mjs"
@@ -73,11 +74,12 @@ async function timeMoves(tab, moveTo) {
   return times.sort((a, b) => a - b)[5]
 }
 
-async function measure(sizes) {
+async function measure(sizes, isBlurred) {
   const times = {}
   await withBrowser(async (browser) => {
     const tab = await browser.start()
     await tab.click("[aria-label='Next flash']")
+    if (isBlurred) await tab.click(".controls [role=switch]")
     await open(tab, shadedDisc(sizes))
 
     // Every painting of a canvas begins by wiping it.
@@ -98,13 +100,36 @@ async function measure(sizes) {
 
 test("a move that changes no count is about as quick on a detailed disc", async (t) => {
   const plain = await measure([150, 150, 150, 150])
-  for (const sizes of [[1250, 1250, 1250, 1250], [5000, 150, 150, 150]]) {
-    const detailed = await measure(sizes)
+  const [spread, lumped] = [[1250, 1250, 1250, 1250], [5000, 150, 150, 150]]
+  for (const [sizes, isBlurred] of [[spread, false], [lumped, false], [spread, true]]) {
+    const detailed = await measure(sizes, isBlurred)
+    const name = isBlurred ? `${sizes} with blur` : sizes
     for (const place of ["lane", "mirror"]) {
       const [took, usual] = [detailed[place], plain[place]]
-      const report = `${sizes} in the ${place}: ${took.toFixed(1)} ms against ${usual.toFixed(1)}`
+      const report = `${name} in the ${place}: ${took.toFixed(1)} ms against ${usual.toFixed(1)}`
       t.diagnostic(report)
       assert.ok(took < 2 * usual, report)
     }
   }
 })
+
+test("a flash is one copy of a finished picture, with Real blur or without", () =>
+  withBrowser(async (browser) => {
+    const tab = await browser.start()
+    await tab.run(`{
+      const pens = CanvasRenderingContext2D.prototype
+      for (const name of ["clearRect", "drawImage", "fill", "fillRect", "stroke"]) {
+        const real = pens[name]
+        pens[name] = function (...given) { window.calls?.push(name); real.apply(this, given) }
+      }
+    }`)
+
+    for (const isBlurred of [true, false]) {
+      await tab.click(".controls [role=switch]")
+      await tab.expect("document.querySelector('.controls [role=switch]').checked", isBlurred)
+      await tab.run(drawn)
+      await tab.run("calls = []")
+      await tab.expect("calls.length >= 24", true)
+      assert.match(await tab.run("calls.join(' ') + ' '"), /^(clearRect drawImage )+$/)
+    }
+  }))

@@ -5,6 +5,7 @@ import ./picture/canvas
 import ./picture/face { face }
 import ./rules/angles { radians }
 import ./rules/disc { Disc }
+import ./rules/exposure { open_angle }
 import ./rules/layout { disc_radius }
 import ./rules/push { Push }
 import ./spin
@@ -67,16 +68,24 @@ view Flashes() {
   }
 
   task paint_card {
-    restart on studio.pictured, @width, wipes.count
+    restart on studio.pictured, spin.is_blurred, @width, wipes.count
 
-    // Copying a detailed drawing at every move would make the pen stutter, so that waits for a
-    // pause.
-    if studio.held_surface == :pad and is_detailed(studio.pictured) { await sleep(200ms) }
+    // Blurring, or copying a detailed drawing, at every move would make the pen stutter, so those
+    // wait for a pause.
+    if studio.held_surface == :pad and (spin.is_blurred or is_detailed(studio.pictured)) { await sleep(200ms) }
     pen = @card else return
 
-    // The extra pixels keep thin lines sharp when the card is turned.
-    canvas.start(pen, @width * 3 / 2, @width * 3 / 2, 2 * disc_radius(studio.pictured.size))
-    canvas.paint_layers(pen, face(studio.pictured))
+    // The extra pixels keep thin lines sharp when the card is turned. A dense screen has enough
+    // without them for a blur, whose time goes by the pixel.
+    pixels = if spin.is_blurred and @width > 1000 { @width } else { @width * 3 / 2 }
+    canvas.start(pen, pixels, pixels, 2 * disc_radius(studio.pictured.size))
+    layers = face(studio.pictured)
+    if spin.is_blurred {
+      canvas.paint_blurred(pen, layers, open_angle(studio.pictured))
+    } else {
+      canvas.paint_layers(pen, layers)
+    }
+
     show_flash()
   }
 

@@ -6,6 +6,7 @@ import ./studio
 type TurnsAMinute = Int where 10 <= it <= 120
 
 pub var is_spinning = not Window.matches_media("(prefers-reduced-motion: reduce)")
+pub var is_blurred = false
 var speed: TurnsAMinute = 60
 
 // The disc's true angle is private, so that nothing can draw it between two flashes.
@@ -75,5 +76,6 @@ pub view SpinControls() {
         "Through slot {@slot_number} of {studio.disc.slots}"
       }
     </small>
+    <label>"Real blur" <input type="checkbox" role="switch" checked={edit @is_blurred}/></label>
   </div>
 }

@@ -12,6 +12,37 @@ pub fn paint_layers(pen: CanvasRenderingContext2D, layers: [Layer]) {
   }
 }
 
+// Paints the even average of the layers as they turn through an angle, from half of it before their
+// places to half of it after. The canvas has to be blank and square, with its origin in the middle.
+pub fn paint_blurred(pen: CanvasRenderingContext2D, layers: [Layer], angle: F64) {
+  half_width = F64(pen.canvas.width) / 2.0
+
+  // Each pass averages the picture with a turned copy of itself, and so doubles the number of
+  // evenly spaced views in it. They end up no more than a pixel apart at the rim.
+  var spacing = angle / 2.0
+  var turns: List<F64> = [spacing]
+  while spacing * half_width > 1.0 {
+    spacing /= 2.0
+    turns.push(spacing)
+  }
+
+  pen.save()
+  pen.rotate(-(angle - spacing) / 2.0)
+  paint_layers(pen, layers)
+  for turn in turns {
+    // The two halves are added, since laying one over the other would let the dark show through.
+    pen.set_transform(1, 0, 0, 1, half_width, half_width)
+    pen.global_composite_operation = :destination_in
+    pen.fill_style = "rgb(0 0 0 / 0.5)"
+    pen.fill_rect(-half_width, -half_width, 2.0 * half_width, 2.0 * half_width)
+    pen.global_composite_operation = :lighter
+    pen.rotate(turn)
+    pen.draw_image(pen.canvas, -half_width, -half_width)
+  }
+
+  pen.restore()
+}
+
 pub fn paint(pen: CanvasRenderingContext2D, shape: Shape) {
   path = Path2D(shape.path())
   if shape.fill is some(color) {
