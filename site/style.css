@@ -23,4 +23,4 @@
 
 @media screen { html { background: #160f0e; color-scheme: dark; } }
 @media print { html, body { background: none; } }
-@page { size: portrait; margin: 12mm; }
+@page { size: portrait; margin: 10mm; }

@@ -120,7 +120,7 @@ test "a disc that's spun as its sheet says runs the same race as the preview" {
   tab = open_sharp(stable.first_disc())
   probes = probe_download(tab)
   tab.click("Print the disc")
-  steps = tab.texts(css(".sheet li"))
+  steps = tab.texts(css(".sheets li"))
   expect steps.any(
     step => step.ends_with("face the animals to a mirror, and look through the slots from behind.")
   )

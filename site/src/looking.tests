@@ -60,7 +60,10 @@ pub fn color(tab: BrowserTab, target: Str, x: F64, y: F64) -> Text {
 // Whether a canvas has just this color, or "clear", at a place on the disc. `width` is the
 // canvas's.
 pub fn has_color(tab: BrowserTab, target: Str, width: F64, at: Place, wanted: Str) -> Bool {
-  found = tab.color_at(target, (at.x / 180.0 + 0.5) * width, (at.y / 180.0 + 0.5) * width)
+  is_color(tab.color_at(target, (at.x / 180.0 + 0.5) * width, (at.y / 180.0 + 0.5) * width), wanted)
+}
+
+pub fn is_color(found: TestColor, wanted: Str) -> Bool {
   if wanted == "clear" { found.a < 8 } else { found.a > 247 and difference(found, wanted) < 16 }
 }
 

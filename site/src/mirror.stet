@@ -72,7 +72,10 @@ view Flashes() {
 
     // Blurring, or copying a detailed drawing, at every move would make the pen stutter, so those
     // wait for a pause.
-    if studio.held_surface == :pad and (spin.is_blurred or is_detailed(studio.pictured)) { await sleep(200ms) }
+    if studio.held_surface == :pad and (spin.is_blurred or is_detailed(studio.pictured)) {
+      await sleep(200ms)
+    }
+
     pen = @card else return
 
     // The extra pixels keep thin lines sharp when the card is turned. A dense screen has enough

@@ -1,13 +1,15 @@
-canvas { display: block; aspect-ratio: 1; }
+/* A canvas's --width and --height are in millimeters. */
+canvas { display: block; aspect-ratio: var(--width) / var(--height); }
 h2 { font: italic 600 1.45rem var(--font-heading); letter-spacing: 0; }
 ol { margin-block: 0.75em; padding-inline-start: 1.3em; list-style: decimal; }
-p { font-style: italic; }
+ol + p { font-style: italic; }
+.measures { margin-block: 0.4em 0; }
 
 @media screen {
   .spare { display: none; }
   .print-dialog { width: 56rem; max-width: calc(100vw - 1.5rem); }
 
-  .sheet {
+  .sheets {
     display: grid;
     grid-template-columns: 3fr 2fr;
     align-items: center;
@@ -18,26 +20,65 @@ p { font-style: italic; }
     color: #2b1d1a;
   }
 
+  .divided .pieces { display: grid; grid-template-columns: repeat(2, minmax(0, 1fr)); gap: 0.5rem; }
+  .heading { font-size: 0.8rem; text-align: center; white-space: nowrap; }
+
+  /* A screen doesn't show the bar at its true length. */
+  .check, .bar { display: none; }
+
   canvas { width: 100%; }
   li + li { margin-top: 0.6em; }
-  footer { display: flex; flex-wrap: wrap; justify-content: end; gap: 0.5rem; }
+
+  /* Print has the focus, and a phone would otherwise scroll past the pieces to show it. */
+  footer {
+    position: sticky;
+    bottom: -1.5rem;
+    display: flex;
+    flex-wrap: wrap;
+    align-items: center;
+    justify-content: end;
+    gap: 0.5rem;
+    margin-block: 0.75rem -1.5rem;
+    padding-block: 0.75rem 1.5rem;
+    background: inherit;
+  }
+
+  .count { margin: 0; margin-inline-end: auto; }
 }
 
 @media screen and (max-width: 44rem) {
-  .sheet { grid-template-columns: 1fr; padding: 1rem; }
+  .sheets { grid-template-columns: minmax(0, 1fr); padding: 1rem; }
 }
 
+/* Lengths here don't follow the browser's font size, or a larger one could add a sheet. */
 @media print {
   .print-dialog { width: auto; max-width: none; padding: 0; }
+  .sheets { color: black; font-size: 10pt; }
+  .sheet { break-inside: avoid; }
+  .divided .sheet { break-after: page; }
+  .heading, .instructions { width: 180mm; margin-inline: auto; }
 
-  .sheet {
-    width: var(--diameter);
-    margin-inline: auto;
-    color: black;
-    font-size: 10pt;
-    break-inside: avoid;
+  .heading {
+    display: flex;
+    align-items: center;
+    gap: 3mm;
+    height: 5mm;
+    margin-bottom: 2mm;
+    font-size: 8pt;
+    white-space: nowrap;
   }
 
-  canvas { width: var(--diameter); max-width: none; margin-bottom: 8mm; }
+  .check { margin-inline-start: auto; }
+  .bar { flex: none; width: 50mm; height: 2mm; }
+
+  canvas {
+    width: calc(var(--width) * 1mm);
+    height: calc(var(--height) * 1mm);
+    max-width: none;
+    margin-inline: auto;
+  }
+
+  .instructions { padding-top: 6mm; }
+  h2 { font-size: 17pt; }
   footer { display: none; }
 }
