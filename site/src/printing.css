@@ -52,7 +52,7 @@ ol + p { font-style: italic; }
 
 /* Lengths here don't follow the browser's font size, or a larger one could add a sheet. */
 @media print {
-  .print-dialog { width: auto; max-width: none; padding: 0; }
+  .print-dialog { width: auto; max-width: none; padding: 0; animation: none; }
   .sheets { color: black; font-size: 10pt; }
   .sheet { break-inside: avoid; }
   .divided .sheet { break-after: page; }
@@ -71,11 +71,18 @@ ol + p { font-style: italic; }
   .check { margin-inline-start: auto; }
   .bar { flex: none; width: 50mm; height: 2mm; }
 
+  /* A box's edges are moved to whole pixels, by up to a quarter of a millimeter. So this one is
+     laid out at 3 pixels to the millimeter, and then scaled up to its true size. */
   canvas {
-    width: calc(var(--width) * 1mm);
-    height: calc(var(--height) * 1mm);
-    max-width: none;
-    margin-inline: auto;
+    width: calc(var(--width) * 3px);
+    height: calc(var(--height) * 3px);
+    margin: 0 auto calc(var(--height) * (1mm - 3px));
+    scale: calc(96 / 25.4 / 3);
+    transform-origin: top;
+
+    /* This makes Chromium print the canvas's dots. Otherwise it replays the drawing, at a scale
+       that's rounded down to sixty-fourths, and the disc comes out about 2% too small. */
+    image-rendering: pixelated;
   }
 
   .instructions { padding-top: 6mm; }

@@ -114,8 +114,14 @@ async function openTab(send, url) {
     return 1000 * metrics.find((it) => it.name === "TaskDuration").value
   }
 
+  // Prints as the browser's own command does, on paper of this many millimeters, and gives the PDF.
+  async function print(width, height) {
+    const paper = { paperWidth: width / 25.4, paperHeight: height / 25.4 }
+    return Buffer.from((await send("Page.printToPDF", paper, sessionId)).data, "base64")
+  }
+
   await send("Performance.enable", { timeDomain: "threadTicks" }, sessionId)
   await send("Page.navigate", { url }, sessionId)
   await expect("document.querySelector('.lane') !== null", true)
-  return { run, expect, mouse, click, workTime }
+  return { run, expect, mouse, click, workTime, print }
 }
