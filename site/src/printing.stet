@@ -74,7 +74,9 @@ view Sheet(piece: Piece, is_on_screen: Bool) {
     <div class="heading">
       if piece != :whole { <strong>{piece.label}</strong> }
       <span class="check">"Print at 100%, and measure this bar. It should be 50 mm long."</span>
-      <svg class="bar" viewBox="0 0 50 2" preserveAspectRatio="none" aria-hidden="true"><rect width="50" height="2"/></svg>
+      <svg class="bar" viewBox="0 0 50 2" preserveAspectRatio="none" aria-hidden="true">
+        <rect width="50" height="2"/>
+      </svg>
     </div>
     <canvas
       role="img"

@@ -1,6 +1,8 @@
 // Where a shape's ink can go: not only round its points, but along its curves and in its fill.
 // As in the picture, y is down, so the slice at the top of the disc has negative ones.
-import ../rules/circles { distance_scales, distances_add, is_within, nearer_is_within }
+import ../rules/circles {
+  distance_scales, distances_add, is_within, nearer_is_within, wider_is_within,
+}
 import ../rules/fit { Reach, RingSlice, Spot }
 import ./shapes { Pair, Shape, is_halfway }
 
@@ -205,6 +207,8 @@ proof fn room_is_harmless(
   if (x - at_x).abs() <= reach and (y - at_y).abs() <= reach {
     nearer_is_within(x, y, at_x.abs() + reach, reach - at_y, slice.band.outer * parts)
     nearer_is_within(0, slice.band.inner * parts, 0, -y, -y)
+    mul_monotonic(slice.band.outer, 500 * slice.band.size - 13_000, parts)
+    wider_is_within(x, y, slice.band.outer * parts, (500 * slice.band.size - 13_000) * parts)
   }
 }
 

@@ -37,3 +37,9 @@ pub proof fn nearer_is_within(x: Int, y: Int, far_x: Int, far_y: Int, radius: In
 
   claim is_within(x, y, radius)
 }
+
+pub proof fn wider_is_within(x: Int, y: Int, radius: Int, wider: Int) {
+  require is_within(x, y, radius), radius <= wider
+
+  claim is_within(x, y, wider)
+}

@@ -48,11 +48,24 @@ pub fn Point.toward(self, other: Point, share: F64) -> Point {
 
 // The middle of the box that holds all of these drawings, or of the pad if they're blank.
 pub fn center_of(drawings: [Drawing]) -> Point {
+  claim drawings.all(drawing => is_around(drawing, result))
+
   var left: Coordinate = max_coordinate, right: Coordinate = -max_coordinate
   var top: Coordinate = max_coordinate, bottom: Coordinate = -max_coordinate
-  for drawing in drawings {
-    for stroke in drawing {
-      for point in stroke.points {
+  for i, drawing in drawings {
+    invariant drawings[..i].all(done => is_boxed(done, left, top, right, bottom))
+
+    for j, stroke in drawing {
+      invariant drawings[..i].all(done => is_boxed(done, left, top, right, bottom))
+      invariant is_boxed(drawing[..j], left, top, right, bottom)
+
+      for k, point in stroke.points {
+        invariant drawings[..i].all(done => is_boxed(done, left, top, right, bottom))
+        invariant is_boxed(drawing[..j], left, top, right, bottom)
+        invariant stroke.points[..k].all(
+          done => left <= done.x <= right and top <= done.y <= bottom
+        )
+
         left = min(left, point.x)
         right = max(right, point.x)
         top = min(top, point.y)
@@ -62,4 +75,19 @@ pub fn center_of(drawings: [Drawing]) -> Point {
   }
 
   Point { x: (left + right) / 2, y: (top + bottom) / 2 }
+}
+
+// Whether a drawing is no further from a center than any drawing can be from the pad's.
+pub spec fn is_around(drawing: [Stroke], center: Point) -> Bool {
+  every stroke in drawing {
+    every point in stroke.points {
+      (point.x - center.x).abs() <= max_coordinate and (point.y - center.y).abs() <= max_coordinate
+    }
+  }
+}
+
+spec fn is_boxed(drawing: [Stroke], left: Int, top: Int, right: Int, bottom: Int) -> Bool {
+  every stroke in drawing {
+    every point in stroke.points { left <= point.x <= right and top <= point.y <= bottom }
+  }
 }

@@ -2,17 +2,19 @@
 part of fit
 
 import ./circles { distance_scales, distances_add, is_within, nearer_is_within }
-import ./drawing { PenWidth }
+import ./drawing { PenWidth, is_around }
 
 // At a scale of 1 any drawing is a speck in the middle of its slice, so the search can't fail.
 proof fn smallest_scale_fits(fitting: Fitting, poses: [Drawing]) {
-  require fitting.scale == 1
+  require fitting.scale == 1, poses.all(pose => is_around(pose, fitting.center))
 
   claim fitting.holds(poses)
 
-  prove every stroke: Stroke {
-    every point: Point {
-      fitting.slice.holds(fitting.place(point), fitting.reach(stroke))
+  prove every pose in poses {
+    every stroke in pose {
+      every point in stroke.points {
+        fitting.slice.holds(fitting.place(point), fitting.reach(stroke))
+      }
     }
   } by {
     speck_fits(fitting.slice, fitting.place(point), fitting.reach(stroke))
@@ -20,7 +22,7 @@ proof fn smallest_scale_fits(fitting: Fitting, poses: [Drawing]) {
 }
 
 proof fn speck_fits(slice: RingSlice, spot: Spot, reach: Reach) {
-  require -2000 <= spot.across <= 2000, -2000 <= spot.out - slice.band.middle() <= 2000
+  require -1000 <= spot.across <= 1000, -1000 <= spot.out - slice.band.middle() <= 1000
   require reach <= 30
 
   claim slice.holds(spot, reach)
