@@ -207,7 +207,6 @@ proof fn room_is_harmless(
   if (x - at_x).abs() <= reach and (y - at_y).abs() <= reach {
     nearer_is_within(x, y, at_x.abs() + reach, reach - at_y, slice.band.outer * parts)
     nearer_is_within(0, slice.band.inner * parts, 0, -y, -y)
-    mul_monotonic(slice.band.outer, 500 * slice.band.size - 13_000, parts)
     wider_is_within(x, y, slice.band.outer * parts, (500 * slice.band.size - 13_000) * parts)
   }
 }

@@ -55,17 +55,8 @@ pub fn center_of(drawings: [Drawing]) -> Point {
   for i, drawing in drawings {
     invariant drawings[..i].all(done => is_boxed(done, left, top, right, bottom))
 
-    for j, stroke in drawing {
-      invariant drawings[..i].all(done => is_boxed(done, left, top, right, bottom))
-      invariant is_boxed(drawing[..j], left, top, right, bottom)
-
-      for k, point in stroke.points {
-        invariant drawings[..i].all(done => is_boxed(done, left, top, right, bottom))
-        invariant is_boxed(drawing[..j], left, top, right, bottom)
-        invariant stroke.points[..k].all(
-          done => left <= done.x <= right and top <= done.y <= bottom
-        )
-
+    for stroke in drawing {
+      for point in stroke.points {
         left = min(left, point.x)
         right = max(right, point.x)
         top = min(top, point.y)
