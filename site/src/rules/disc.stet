@@ -19,7 +19,13 @@ pub Tint is Json
 pub data Animal is Json { name: Text = "", drawing: Drawing = [], motion: Motion = Motion {} }
 
 // `drift` is what the maker asked for, which the ring matches as nearly as it can.
-pub data Ring is Json { key tint: Tint, animal: Animal, drift: Drift = 0, has_pole: Bool = false }
+pub data Ring is Json {
+  key tint: Tint,
+  animal: Animal,
+  drift: Drift = 0,
+  has_pole: Bool = false,
+  has_border: Bool = false,
+}
 
 // The rings are listed from the rim inward. A disc that was saved before there was a choice of size
 // or slot width gets the defaults.
@@ -84,6 +90,7 @@ pub type RingChange =
   | movement(Movement, Percent)
   | name(Text)
   | pole(Bool)
+  | border(Bool)
   | animal(Animal)
 
 // Whether two changes come from the same slider or field, so that the later replaces the earlier.
@@ -124,6 +131,17 @@ pub fn Disc.apply(edit self, change: Change) {
   claim if change is :ring(tint, :drift(drift)) {
     every i, ring in old @rings {
       if ring.tint == tint { @rings[i] == Ring { ..ring, drift } }
+    }
+  }
+
+  // A ring's border is switched as it was asked for, and only by asking. That changes nothing else.
+  claim if change is :ring(tint, what) {
+    every i, ring in old @rings {
+      if ring.tint == tint and what is :border(has_border) {
+        @rings[i] == Ring { ..ring, has_border }
+      } else {
+        @rings[i].has_border == ring.has_border
+      }
     }
   }
 
@@ -191,6 +209,12 @@ fn Ring.apply(edit self, change: RingChange) {
     @drift == old @drift
   }
 
+  claim if change is :border(has_border) {
+    self == Ring { ..old self, has_border }
+  } else {
+    @has_border == old @has_border
+  }
+
   claim change is :erase(_) | :clear | :animal(_)
     or keeps_strokes(old @animal.drawing, @animal.drawing)
 
@@ -212,6 +236,7 @@ fn Ring.apply(edit self, change: RingChange) {
     :movement(movement, amount) => @animal.motion.amount(movement) = amount
     :name(name) => @animal.name = name
     :pole(has_pole) => @has_pole = has_pole
+    :border(has_border) => @has_border = has_border
     :animal(animal) => @animal = animal
   }
 }

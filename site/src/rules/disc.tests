@@ -56,6 +56,10 @@ test "a file gives the size and the slots' width in millimeters, or else they're
   expect read_with("") is some(Disc { size: 180, slot_width: 3, .. })
 }
 
+test "a ring from before there were borders has none" {
+  expect read_with("")?.rings[0].has_border == false
+}
+
 test "a size or a width that isn't offered can't be read" {
   for size in ["110", "185", "360", "180.5", "0", "-180", "null"] {
     expect read_with(`"size":` + "{size},") is none

@@ -19,10 +19,12 @@ pub fn ring_slice(disc: Disc, index: Int) -> RingSlice {
   claim never panics
   claim result.band == band(disc.size, disc.rings.size, index)
   claim result.copies == closest_copies(disc.slots, disc.rings[index].drift)
+  claim result.has_border == disc.rings[index].has_border
 
   RingSlice {
     band: band(disc.size, disc.rings.size, index),
     copies: disc.copies(disc.rings[index]),
+    has_border: disc.rings[index].has_border,
   }
 }
 

@@ -11,9 +11,10 @@ fn disc_of(
   slots: Slots,
   drift: Drift,
   size: DiscSize = 180,
+  has_border: Bool = false,
 ) -> Disc {
-  var disc = Disc(slots, Ring { tint: :cream, animal, drift })
-  for tint in Tint.all[1..rings] { disc.add(Ring { tint, animal, drift }) }
+  var disc = Disc(slots, Ring { tint: :cream, animal, drift, has_border })
+  for tint in Tint.all[1..rings] { disc.add(Ring { tint, animal, drift, has_border }) }
   disc.apply(:size(size))
   disc
 }
@@ -23,9 +24,10 @@ fn expect_clear(disc: Disc) {
   for index in 0..disc.rings.size {
     space = band(disc.size, disc.rings.size, index)
     figures = engrave(disc, index)
+    border = if disc.rings[index].has_border { 600 * (disc.size - 26) / 154 } else { 0 }
     for mark in figures.flat_map(figure => figure.marks) {
       for spot in mark.spots {
-        (x, y, reach) = (F64(spot.across), F64(spot.out), F64(mark.reach))
+        (x, y, reach) = (F64(spot.across), F64(spot.out), F64(mark.reach + border))
         radius = x.hypot(y)
         expect F64(space.inner) <= radius - reach
         expect radius + reach <= F64(space.outer) <= F64(500 * disc.size - 13_000)
@@ -41,20 +43,23 @@ test "no copy touches a slot, another ring or its neighbor" (
   slots: Slots,
   drift: Drift,
   size: DiscSize,
+  has_border: Bool,
 ) {
-  expect_clear(disc_of(animal, rings, slots, drift, size: size))
+  expect_clear(disc_of(animal, rings, slots, drift, size: size, has_border: has_border))
 }
 
 test "nor does a frame round the whole pad, in the widest pen and the wildest motion" {
   frame = line([(-300, -200), (300, -200), (300, 200), (-300, 200)], width: 60)
   motion = Motion { bob: 100, lean: 100, stretch: 100, stride: 100 }
   (animal, size) = (Animal { drawing: [frame], motion }, each(120, 180, 350))
-  expect_clear(disc_of(animal, each(1, 2, 3, 4), each(8, 16), each(-90, 90), size: size))
+  (rings, slots, drift) = (each(1, 2, 3, 4), each(8, 16), each(-90, 90))
+  expect_clear(disc_of(animal, rings, slots, drift, size: size, has_border: each(false, true)))
 }
 
 test "nor does the largest drawing that a file may hold, in the smallest slice" {
   frame = line([(-1000, -1000), (1000, -1000), (1000, 1000), (-1000, 1000)], width: 60)
-  expect_clear(disc_of(Animal { drawing: [frame] }, 4, 16, 90, size: 120))
+  has_border = each(false, true)
+  expect_clear(disc_of(Animal { drawing: [frame] }, 4, 16, 90, size: 120, has_border: has_border))
 }
 
 test "each copy is the next pose of the drawing" {

@@ -1,7 +1,7 @@
 // Shrinks a drawing until every pose of it is inside its own slice of its ring.
 import ./drawing { Drawing, Point, Stroke, center_of, pad_ring_height }
 import ./drift { Copies }
-import ./layout { Band }
+import ./layout { Band, border_width }
 
 part fit_proofs
 
@@ -13,8 +13,13 @@ pub type Reach = Int where 0 <= it <= 1_000_000
 // the disc, and `across` is measured forward from the slice's center line.
 pub data Spot { across: Length, out: Length }
 
-// One copy's share of a ring.
-pub data RingSlice { band: Band, copies: Copies }
+// One copy's share of a ring, which has to hold the copy's border too.
+pub data RingSlice { band: Band, copies: Copies, has_border: Bool = false }
+
+// How far the border reaches beyond the ink. Shrinking a drawing doesn't change that.
+pub fn RingSlice.border(self) -> Reach {
+  if @has_border { border_width(@band.size) } else { 0 }
+}
 
 // Whether the slice holds all the ink within `reach` of a spot. picture/room.stet proves that it
 // then holds the curves and fills between such spots too.
@@ -72,6 +77,9 @@ pub fn Fitting.reach(self, stroke: Stroke) -> Reach {
   (stroke.width * @scale + 1) / 2
 }
 
+// How far it spreads with its border, which is the room that it needs.
+pub fn Fitting.full_reach(self, stroke: Stroke) -> Reach { @reach(stroke) + @slice.border() }
+
 pub fn Fitting.percent(self) -> Int {
   // It's rounded down, so a drawing that was shrunk at all is never said to be at 100.
   claim result * @slice.full_scale() <= 100 * @scale < (result + 1) * @slice.full_scale()
@@ -80,13 +88,13 @@ pub fn Fitting.percent(self) -> Int {
 }
 
 pub fn Fitting.holds_pose(self, pose: [Stroke]) -> Bool {
-  pose.all(stroke => stroke.points.all(point => @slice.holds(@place(point), @reach(stroke))))
+  pose.all(stroke => stroke.points.all(point => @slice.holds(@place(point), @full_reach(stroke))))
 }
 
 pub fn Fitting.holds(self, poses: [Drawing]) -> Bool {
   claim result == every pose in poses {
     every stroke in pose {
-      every point in stroke.points { @slice.holds(@place(point), @reach(stroke)) }
+      every point in stroke.points { @slice.holds(@place(point), @full_reach(stroke)) }
     }
   }
 

@@ -33,6 +33,9 @@ pub fn in_proportion(size: DiscSize, length: Int) -> Int {
   length * (slot_bottom(size) - slot_margin) / (77 * millimeter)
 }
 
+// How far a border reaches beyond its animal's ink.
+pub fn border_width(size: DiscSize) -> Int { in_proportion(size, 600) }
+
 pub const max_rings = 4
 
 pub type RingCount = Int where 1 <= it <= max_rings
@@ -41,6 +44,7 @@ type Radius = Int where 9 * millimeter <= it <= 162 * millimeter
 // The space that a ring takes up, on a disc of this size.
 pub data Band { size: DiscSize, inner: Radius, outer: Radius }
   where 7 * millimeter <= outer - inner <= 62 * millimeter
+    and inner >= in_proportion(size, 16 * millimeter)
     and outer <= slot_bottom(size) - slot_margin
 
 pub fn Band.middle(self) -> Int { (@inner + @outer) / 2 }
