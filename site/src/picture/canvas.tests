@@ -54,3 +54,24 @@ test "a shape that's drawn round twice has no hole, and its outline has its real
   expect is_painted(tab, target, inside + [(0, -76)], Ink.soot.color)
   expect is_painted(tab, target, outside, Tint.sky.color)
 }
+
+test "the border of a shape that's smaller than the border's pen has no hole" {
+  set_time_limit(120s)
+  speck = Stroke {
+    ..line([(-2, 0), (0, -2), (2, 0), (0, 2)], ink: :leaf, width: 2),
+    is_filled: true,
+  }
+
+  tab = open_sharp(Disc(12, Ring {
+    tint: :sky,
+    animal: Animal { drawing: [speck] },
+    has_border: true,
+  }))
+
+  target = each(mirror, paper)
+  tab.set_printing(target == paper)
+
+  // The shape's ink reaches 2.5 units from its middle, and the border 10.
+  expect is_painted(tab, target, [(4, 0), (0, -4), (-3, 3), (0, 8), (-8, 0)], Ink.soot.color)
+  expect is_painted(tab, target, [(13, 0), (0, -13), (-9, 9)], Tint.sky.color)
+}

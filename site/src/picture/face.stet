@@ -45,7 +45,7 @@ spec fn is_ornamental(layer: Layer) -> Bool {
   layer.shapes.all(shape => shape.outline is :ornament(_))
 }
 
-// A layer for each copy on a ring, with its pole behind it if it has one.
+// A layer for each copy on a ring. Behind its drawing is any border, and behind that any pole.
 fn copies(disc: Disc, index: Int) -> List<Layer> {
   require 0 <= index < disc.rings.size
 
@@ -67,8 +67,18 @@ fn copies(disc: Disc, index: Int) -> List<Layer> {
   poles: List<Mark> = if disc.rings[index].has_pole { [pole(slice)] } else { [] }
   engrave(disc, index).map(figure => Layer {
     angle: figure.angle,
-    shapes: shapes_of(poles, slice) + shapes_of(figure.marks, slice),
+    shapes: shapes_of(poles, slice) + with_border(figure.marks, slice),
   })
+}
+
+// The whole border goes first, so that no stroke's share of it hides an earlier stroke.
+fn with_border(marks: [Mark], slice: RingSlice) -> List<Shape> {
+  drawing = shapes_of(marks, slice)
+  if slice.has_border {
+    drawing.map(shape => shape.border(slice.border())) + drawing
+  } else {
+    drawing
+  }
 }
 
 // Whether a shape is this mark, in the picture's coordinates.

@@ -101,6 +101,24 @@ pub spec fn is_halfway(middle: Pair, a: Pair, b: Pair) -> Bool {
   middle.0 == (a.0 + b.0) / 2 and middle.1 == (a.1 + b.1) / 2
 }
 
+// Soot to lay behind an inked shape, which reaches `margin` further all round. It needs no fill,
+// since the shape's own would hide it.
+pub fn Shape.border(self, margin: Int) -> Shape {
+  match @outline {
+    :blank => Shape { outline: :blank }
+    :dot(center, radius) => Shape { outline: :dot(center, radius + margin), fill: Ink.soot.color }
+
+    // A loop is left open where its ends meet. Chromium leaves a hole in the middle of a closed one
+    // that's smaller than its pen, and the round ends cover that.
+    :curve(start, bends, _) => Shape {
+      outline: :curve(start, bends, false),
+      stroke: Ink.soot.color,
+      width: @width + 2 * margin,
+    }
+    :ornament(_) => panic("an ornament has no border")
+  }
+}
+
 // These curves smooth a line by cutting its corners. They never swing outside its points, as a
 // curve through them would, so a stroke that has been fitted to its slice stays there.
 fn open_curve(points: [Pair]) -> Outline {

@@ -31,6 +31,11 @@ fn resized(take disc: Disc, size: DiscSize, slot_width: SlotWidth = 3) -> Disc {
   disc
 }
 
+fn bordered(take disc: Disc, has_border: Bool = true) -> Disc {
+  for tint in Tint.all { disc.apply(:ring(tint, :border(has_border))) }
+  disc
+}
+
 // No ornament has these inks, so each tells one ring's animal from the rest of the disc.
 const ring_inks: List<Ink> = [:leaf, :peacock, :blush, :chestnut]
 
@@ -49,8 +54,8 @@ fn in_ink(pieces: [Piece], ink: Ink) -> List<Piece> {
   pieces.filter(piece => (piece.fill else piece.stroke) == ink.color)
 }
 
-// Every copy is there, and its ink stays in its own slice of its own ring. A micrometer is allowed
-// for the rounding of the file's angles.
+// Every copy is there, and its ink and its border stay in its own slice of its own ring. A
+// micrometer is allowed for the rounding of the file's angles.
 fn expect_clear(disc: Disc) {
   pieces = read_svg(svg_file(disc))
   for index, ring in disc.rings {
@@ -59,7 +64,9 @@ fn expect_clear(disc: Disc) {
       (disc.copies(ring), ring.animal.drawing.count(it => not it.points.is_empty()))
     drawn = in_ink(pieces, ring_inks[index])
     expect drawn.size == copies * strokes
-    for i, piece in drawn {
+    borders = in_ink(pieces, :soot).filter(piece => inner < piece.middle.radius() < outer)
+    expect borders.size == if ring.has_border { drawn.size } else { 0 }
+    for i, piece in drawn + borders {
       center_line = 360.0 * F64(i / strokes) / F64(copies)
       for at in piece.line {
         expect inner - 0.001 <= at.radius() - piece.half_width
@@ -80,8 +87,11 @@ test "the file's ink never touches a slot, another ring or its neighbor" (
   slots: Slots,
   drift: Drift,
   size: DiscSize,
+  has_border: Bool,
 ) {
-  expect_clear(resized(disc_of(animal, rings, slots, drift), size))
+  expect_clear(
+    bordered(resized(disc_of(animal, rings, slots, drift), size), has_border: has_border)
+  )
 }
 
 test "nor does a frame with sharp corners, in the widest pen and the wildest motion" {
@@ -94,12 +104,12 @@ test "nor does a frame with sharp corners, in the widest pen and the wildest mot
   motion = each(Motion {}, Motion { bob: 100, lean: 100, stretch: 100, stride: 100 })
   (slots, drift) = each((8, -90), (16, 90))
   disc = disc_of(Animal { drawing: [frame], motion }, each(1, 2, 3, 4), slots, drift)
-  expect_clear(resized(disc, each(120, 180, 350)))
+  expect_clear(bordered(resized(disc, each(120, 180, 350)), has_border: each(false, true)))
 }
 
 test "nor does any carved animal" {
   disc = disc_of(stable.animals[each(0..stable.animals.size)], 4, 12, 28)
-  expect_clear(resized(disc, each(120, 180, 350)))
+  expect_clear(bordered(resized(disc, each(120, 180, 350)), has_border: each(false, true)))
 }
 
 test "a line and a dot have their real sizes, and are reversed" {
@@ -226,7 +236,9 @@ test "the disc that the preview follows has just the picture of the one that's p
   drift: Drift,
   size: DiscSize,
   slot_width: SlotWidth,
+  has_border: Bool,
 ) {
-  disc = resized(disc_of(animal, rings, slots, drift), size, slot_width: slot_width)
+  plain = resized(disc_of(animal, rings, slots, drift), size, slot_width: slot_width)
+  disc = bordered(plain, has_border: has_border)
   expect face(disc.as_pictured()) == face(disc)
 }
