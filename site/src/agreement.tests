@@ -4,7 +4,7 @@ import test_tabs { BrowserTab, css, wait }
 import ./animals/stable
 import ./looking { has_color, mirror, open_sharp, paper }
 import ./picture/ruler { Place, read_svg, sample }
-import ./rules/disc { Animal, Change, Disc, Ring }
+import ./rules/disc { Animal, Change, Disc, Ring, Tint }
 
 with test_tabs
 
@@ -90,6 +90,13 @@ test "so are four rings with the most slots and the most copies" {
   var disc = stable.first_disc()
   disc.add(Ring { tint: :mint, animal: animal("Fish"), drift: -90 })
   for change in [Change.slots(16), :ring(:sky, :drift(90))] { disc.apply(change) }
+  expect_agreement(disc)
+}
+
+test "so is the first disc with borders on its outer and inner rings" {
+  set_time_limit(120s)
+  var disc = stable.first_disc()
+  for tint in [Tint.sky, Tint.rose] { disc.apply(:ring(tint, :border(true))) }
   expect_agreement(disc)
 }
 

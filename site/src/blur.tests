@@ -7,6 +7,7 @@ import ./picture/ruler { Piece, Place, read_svg, sample }
 import ./picture/svg { svg_file }
 import ./rules/disc { Change, Disc }
 import ./rules/layout { DiscSize, SlotWidth }
+import ./rules/sketches { still_with_border, upright }
 
 with test_tabs
 
@@ -124,6 +125,23 @@ fn distance(a: [F64], b: [F64]) -> F64 {
   var most = 0.0
   for i, level in a { most = max(most, (level - b[i]).abs()) }
   most
+}
+
+fn is_mix(found: TestColor, scarlet: F64, soot: F64, sky: F64) -> Bool {
+  wanted = [(201.0, 43.0, 197.0), (48.0, 29.0, 224.0), (44.0, 26.0, 226.0)].map(
+    levels => scarlet * levels.0 + soot * levels.1 + sky * levels.2
+  )
+  distance([F64(found.r), F64(found.g), F64(found.b)], wanted) < 4.0
+}
+
+test "a border is blurred with the rest" {
+  set_time_limit(120s)
+  tab = open_sharp(still_with_border(:sky, [upright(:scarlet)]))
+  (x, y) = pixel(tab, mirror, 66.5, 0.0)
+  for switch in ["Border", "Real blur"] { tab.click(switch) }
+  expect is_mix(tab.color_at(mirror, x, y), 0.34, 0.0, 0.66)
+  tab.click("Border")
+  expect is_mix(tab.color_at(mirror, x, y), 0.34, 0.51, 0.15)
 }
 
 test "it follows a stroke, and Undo" {

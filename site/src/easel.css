@@ -4,7 +4,11 @@
 .desk { display: grid; grid-template-columns: 3.5rem minmax(0, 1fr); gap: 0.5rem; }
 .desk > small { align-self: center; margin: 0; font-size: 0.75rem; text-align: center; }
 
-.movements { display: grid; grid-template-columns: repeat(4, minmax(0, 1fr)) auto; gap: 0.75rem; }
+.movements {
+  display: grid;
+  grid-template-columns: repeat(4, minmax(0, 1fr)) auto auto;
+  gap: 0.75rem;
+}
 
 .movements label {
   display: grid;
@@ -33,4 +37,7 @@
 @media (max-width: 34rem) {
   .desk { grid-template-columns: minmax(0, 1fr); }
   .desk > small { text-align: start; }
+
+  /* The switches go below the sliders, which would be too short beside them. */
+  .movements { grid-template-columns: repeat(4, minmax(0, 1fr)); }
 }

@@ -63,6 +63,15 @@ view Movements() {
         on.change={studio.change_selected(:pole(checked))}
       />
     </label>
+    <label>
+      "Border"
+      <input
+        type="checkbox"
+        role="switch"
+        checked={studio.selected.has_border}
+        on.change={studio.change_selected(:border(checked))}
+      />
+    </label>
   </div>
 }
 

@@ -4,8 +4,10 @@ import ./animals/stable
 import ./looking { is_color, open_sharp, open_still }
 import ./picture/ruler { Place, read_svg, sample }
 import ./picture/svg { svg_file }
-import ./rules/disc { Change, Disc }
+import ./rules/disc { Change, Disc, Tint }
+import ./rules/drawing { Ink }
 import ./rules/layout { DiscSize }
+import ./rules/sketches { dash, still_with_border }
 
 with test_tabs
 
@@ -71,6 +73,23 @@ test "each piece is its part of the disc at true size, and so is a strip that tw
     }
 
     expect probes == [8, 8, 8]
+  }
+}
+
+test "on the quarters of the largest disc, a dash is 1.71 mm wide and its border 1.26" {
+  set_time_limit(120s)
+  tab = open_sharp(still_with_border(:sky, [dash()]))
+  tab.type("Size", "350 mm")
+  tab.set_printing(true)
+
+  // These go out and in from the top dash, which both top quarters have, and keep off the pole.
+  (scarlet, soot, sky) = (Ink.scarlet.color, Ink.soot.color, Tint.sky.color)
+  for part in parts(350)[..2] {
+    for (off, color) in [(0.75, scarlet), (0.96, soot), (2.01, soot), (2.22, sky)] {
+      for side in [-1.0, 1.0] {
+        expect is_printed(tab, part, Place { x: 3.0, y: side * off - 139.91 }, color)
+      }
+    }
   }
 }
 
