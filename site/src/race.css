@@ -1,3 +1,4 @@
+header { flex-wrap: wrap; }
 .slots { display: flex; align-items: center; gap: 0.5rem; }
 .slots select { width: auto; min-height: 0; height: 1.9rem; padding-block: 0; }
 

@@ -7,6 +7,8 @@
     position: sticky;
     top: 0.25rem;
     z-index: 2;
+    flex-wrap: wrap;
+    justify-content: center;
     width: fit-content;
     margin: 0.5rem auto;
     padding: 0.25rem;
@@ -14,4 +16,9 @@
     background: #2d201d;
     box-shadow: 0 0.2rem 0.8rem #0008;
   }
+}
+
+/* Without the printer, it's still one row on the narrowest phone. */
+@media (max-width: 22rem) {
+  .primary :global(svg) { display: none; }
 }
