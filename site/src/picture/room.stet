@@ -13,6 +13,21 @@ pub spec fn stays_in(shape: Shape, slice: RingSlice) -> Bool {
   }
 }
 
+// Whether it has room for a margin beyond that too.
+pub spec fn has_margin(shape: Shape, slice: RingSlice, margin: Int) -> Bool {
+  every point: Pair {
+    if is_anchor(shape, point) { has_room(slice, point.0, point.1, spread(shape) + margin, 1) }
+  }
+}
+
+// A margin holds the border that's put in it.
+pub proof fn border_stays_in(border: Shape, shape: Shape, slice: RingSlice, margin: Reach) {
+  require has_margin(shape, slice, margin), border.surrounds(shape, margin)
+  require shape.outline is not :dot(_, _) or shape.width == 0
+
+  claim stays_in(border, slice)
+}
+
 // The points that steer a shape.
 pub spec fn is_anchor(shape: Shape, point: Pair) -> Bool {
   match shape.outline {

@@ -104,6 +104,8 @@ pub spec fn is_halfway(middle: Pair, a: Pair, b: Pair) -> Bool {
 // Soot to lay behind an inked shape, which reaches `margin` further all round. It needs no fill,
 // since the shape's own would hide it.
 pub fn Shape.border(self, margin: Int) -> Shape {
+  claim result.surrounds(self, margin)
+
   match @outline {
     :blank => Shape { outline: :blank }
     :dot(center, radius) => Shape { outline: :dot(center, radius + margin), fill: Ink.soot.color }
@@ -116,6 +118,28 @@ pub fn Shape.border(self, margin: Int) -> Shape {
       width: @width + 2 * margin,
     }
     :ornament(_) => panic("an ornament has no border")
+  }
+}
+
+// Whether a shape is all soot, and follows the very same line as another with a pen that reaches
+// `margin` further.
+pub spec fn Shape.surrounds(self, inner: Shape, margin: Int) -> Bool {
+  soot = some(Ink.soot.color)
+  match inner.outline {
+    :blank => @outline is :blank
+    :dot(center, radius) => @outline is :dot(own_center, own_radius)
+      and own_center == center
+      and own_radius - radius == margin
+      and @fill == soot
+      and @stroke is none
+      and @width == 0
+    :curve(start, bends, _) => @outline is :curve(own_start, own_bends, _)
+      and own_start == start
+      and own_bends == bends
+      and @width - inner.width == 2 * margin
+      and @stroke == soot
+      and @fill is none
+    :ornament(_) => false
   }
 }
 

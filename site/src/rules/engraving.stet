@@ -1,5 +1,6 @@
 // Works out where each line of each copy goes on the disc.
 import ./angles { evenly_spaced, full_turn }
+import ./circles { nearer_is_within, wider_is_within }
 import ./disc { Disc }
 import ./drawing { Drawing, Ink, Stroke }
 import ./drift { closest_copies }
@@ -55,7 +56,9 @@ pub fn engrave(disc: Disc, index: Int) -> List<Figure> {
   claim every i, figure in result { figure.angle * result.size == -i * full_turn }
   claim every figure in result {
     figure.marks.size == disc.rings[index].animal.drawing.size
-      and figure.marks.all(mark => mark.is_inside(ring_slice(disc, index)))
+      and figure.marks.all(
+        mark => mark.is_inside(ring_slice(disc, index), ring_slice(disc, index).border())
+      )
   }
 
   // Each copy is the whole of its own pose, at the size that `fit` chose.
@@ -90,7 +93,8 @@ pub spec fn is_scaled_copy(mark: Mark, stroke: Stroke, fitting: Fitting) -> Bool
 fn marks_of(pose: [Stroke], fitting: Fitting) -> List<Mark> {
   proved require fitting.holds_pose(pose)
 
-  claim result.size == pose.size and result.all(mark => mark.is_inside(fitting.slice))
+  claim result.size == pose.size
+    and result.all(mark => mark.is_inside(fitting.slice, fitting.slice.border()))
   claim every j, stroke in pose { is_scaled_copy(result[j], stroke, fitting) }
 
   pose.map(stroke => mark_of(stroke, fitting))
@@ -109,7 +113,7 @@ fn mark_of(stroke: Stroke, fitting: Fitting) -> Mark {
 
 // The brass pole that a carousel animal rides up and down.
 pub fn pole(slice: RingSlice) -> Mark {
-  claim result.is_inside(slice)
+  claim result.is_inside(slice, 0)
 
   (inset, reach) = (in_proportion(slice.band.size, 400), in_proportion(slice.band.size, 380))
   foot = Spot { across: 0, out: slice.band.inner + inset }
@@ -117,8 +121,9 @@ pub fn pole(slice: RingSlice) -> Mark {
   Mark { ink: :gold, reach, is_filled: false, spots: [foot, top] }
 }
 
-pub fn Mark.is_inside(self, slice: RingSlice) -> Bool {
-  @spots.all(spot => slice.holds(spot, @reach))
+// Whether the slice holds the mark's ink, and a margin all round it.
+pub fn Mark.is_inside(self, slice: RingSlice, margin: Reach) -> Bool {
+  Reach.of(@reach + margin) is some(reach) and @spots.all(spot => slice.holds(spot, reach))
 }
 
 // Here (x, y) is any speck of the ink round one of a mark's spots. Turning a copy into its place
@@ -132,4 +137,7 @@ pub proof fn ink_never_touches_a_slot(slice: RingSlice, spot: Spot, reach: Reach
 
   // Nor does it stray into another ring.
   claim slice.band.inner * slice.band.inner <= x * x + y * y <= slice.band.outer * slice.band.outer
+
+  nearer_is_within(x, y, spot.across.abs() + reach, spot.out + reach, slice.band.outer)
+  wider_is_within(x, y, slice.band.outer, limit)
 }

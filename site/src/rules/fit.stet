@@ -18,6 +18,9 @@ pub data RingSlice { band: Band, copies: Copies, has_border: Bool = false }
 
 // How far the border reaches beyond the ink. Shrinking a drawing doesn't change that.
 pub fn RingSlice.border(self) -> Reach {
+  // It's 0.6 mm where the rings are 154 mm across, as they are inside a 180 mm disc's rim.
+  claim result == if @has_border { 600 * (@band.size - 26) / 154 } else { 0 }
+
   if @has_border { border_width(@band.size) } else { 0 }
 }
 
@@ -94,7 +97,9 @@ pub fn Fitting.holds_pose(self, pose: [Stroke]) -> Bool {
 pub fn Fitting.holds(self, poses: [Drawing]) -> Bool {
   claim result == every pose in poses {
     every stroke in pose {
-      every point in stroke.points { @slice.holds(@place(point), @full_reach(stroke)) }
+      every point in stroke.points {
+        @slice.holds(@place(point), @reach(stroke) + @slice.border())
+      }
     }
   }
 

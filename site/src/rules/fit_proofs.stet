@@ -1,7 +1,7 @@
 // Why the search in `fit` always finds a size, and finds the largest.
 part of fit
 
-import ./circles { distance_scales, distances_add, is_within, nearer_is_within }
+import ./circles { distance_scales, distances_add, is_within, nearer_is_within, wider_is_within }
 import ./drawing { PenWidth, is_around }
 
 // At a scale of 1 any drawing is a speck in the middle of its slice, so the search can't fail.
@@ -13,19 +13,32 @@ proof fn smallest_scale_fits(fitting: Fitting, poses: [Drawing]) {
   prove every pose in poses {
     every stroke in pose {
       every point in stroke.points {
-        fitting.slice.holds(fitting.place(point), fitting.reach(stroke))
+        fitting.slice.holds(fitting.place(point), fitting.full_reach(stroke))
       }
     }
   } by {
-    speck_fits(fitting.slice, fitting.place(point), fitting.reach(stroke))
+    speck_fits(fitting.slice, fitting.place(point), fitting.full_reach(stroke))
   }
 }
 
 proof fn speck_fits(slice: RingSlice, spot: Spot, reach: Reach) {
   require -1000 <= spot.across <= 1000, -1000 <= spot.out - slice.band.middle() <= 1000
-  require reach <= 30
+  require reach <= 30 + slice.border()
 
   claim slice.holds(spot, reach)
+}
+
+// No border is more than 1.3 mm wide, so every slice has room for a speck with one.
+proof fn middle_has_room(slice: RingSlice, speck: Int) {
+  require speck == 100 + slice.border()
+
+  spec middle = slice.band.middle()
+  claim middle - speck >= slice.band.inner and speck * slice.copies <= 3 * (middle - speck)
+  claim is_within(speck, middle + speck, slice.band.outer)
+
+  prove speck <= 1400
+  distances_add(speck, 0, speck, 0, middle + speck, middle + speck)
+  wider_is_within(speck, middle + speck, middle + 2 * speck, slice.band.outer)
 }
 
 // This is why the search can halve its range.
@@ -50,7 +63,7 @@ proof fn smaller_pose_fits(fitting: Fitting, scale: Scale, pose: [Stroke]) {
 
   prove every stroke in pose {
     every point in stroke.points {
-      smaller.slice.holds(smaller.place(point), smaller.reach(stroke))
+      smaller.slice.holds(smaller.place(point), smaller.full_reach(stroke))
     }
   } by {
     smaller_point_fits(fitting, scale, stroke, point)
@@ -59,10 +72,10 @@ proof fn smaller_pose_fits(fitting: Fitting, scale: Scale, pose: [Stroke]) {
 
 proof fn smaller_point_fits(fitting: Fitting, scale: Scale, stroke: Stroke, point: Point) {
   require scale < fitting.scale
-  require fitting.slice.holds(fitting.place(point), fitting.reach(stroke))
+  require fitting.slice.holds(fitting.place(point), fitting.full_reach(stroke))
 
   spec smaller = Fitting { ..fitting, scale }
-  claim smaller.slice.holds(smaller.place(point), smaller.reach(stroke))
+  claim smaller.slice.holds(smaller.place(point), smaller.full_reach(stroke))
 
   spec (dx, dy) = (point.x - fitting.center.x, point.y - fitting.center.y)
 
@@ -72,9 +85,9 @@ proof fn smaller_point_fits(fitting: Fitting, scale: Scale, stroke: Stroke, poin
   between_fits(
     fitting.slice,
     smaller.place(point),
-    smaller.reach(stroke),
+    smaller.full_reach(stroke),
     fitting.place(point),
-    fitting.reach(stroke),
+    fitting.full_reach(stroke),
     scale,
     fitting.scale,
   )
@@ -99,42 +112,76 @@ proof fn between_fits(
   large: Scale,
 ) {
   spec (middle, rest, outer) = (slice.band.middle(), large - small, slice.band.outer)
+  spec speck = 100 + slice.border()
   spec (side, far_side) = (near.across.abs() + near_reach, far.across.abs() + far_reach)
   spec (top, far_top) = (near.out + near_reach, far.out + far_reach)
   spec (bottom, far_bottom) = (near.out - near_reach, far.out - far_reach)
 
   require small < large, slice.holds(far, far_reach)
-  require side * large <= far_side * small + 100 * rest
-  require top * large <= far_top * small + (middle + 100) * rest
-  require bottom * large >= far_bottom * small + (middle - 100) * rest
+  require side * large <= far_side * small + speck * rest
+  require top * large <= far_top * small + (middle + speck) * rest
+  require bottom * large >= far_bottom * small + (middle - speck) * rest
 
   claim slice.holds(near, near_reach)
 
+  middle_has_room(slice, speck)
   prove bottom >= slice.band.inner
-  prove side * slice.copies <= 3 * bottom by {
-    mul_monotonic(side * large, far_side * small + 100 * rest, slice.copies)
-    mul_monotonic(far_side * slice.copies, 3 * far_bottom, small)
-  }
+  between_slopes(
+    side,
+    bottom,
+    far_side,
+    far_bottom,
+    speck,
+    middle - speck,
+    small,
+    large,
+    slice.copies,
+  )
 
   prove is_within(side, top, outer) by {
-    prove is_within(100, middle + 100, outer)
-    distance_scales(100, middle + 100, outer, rest)
+    distance_scales(speck, middle + speck, outer, rest)
     distance_scales(far_side, far_top, outer, small)
     distances_add(
       far_side * small,
       far_top * small,
       outer * small,
-      100 * rest,
-      (middle + 100) * rest,
+      speck * rest,
+      (middle + speck) * rest,
       outer * rest,
     )
     nearer_is_within(
       side * large,
       top * large,
-      far_side * small + 100 * rest,
-      far_top * small + (middle + 100) * rest,
+      far_side * small + speck * rest,
+      far_top * small + (middle + speck) * rest,
       outer * large,
     )
     distance_scales(side, top, outer, large)
   }
+}
+
+// A corner that lies between two that are inside the slice's sloping side is inside it too.
+proof fn between_slopes(
+  side: Int,
+  bottom: Int,
+  far_side: Int,
+  far_bottom: Int,
+  speck_side: Int,
+  speck_bottom: Int,
+  small: Int,
+  large: Int,
+  copies: Int,
+) {
+  spec rest = large - small
+
+  require 0 < small < large, copies > 0
+  require far_side * copies <= 3 * far_bottom, speck_side * copies <= 3 * speck_bottom
+  require side * large <= far_side * small + speck_side * rest
+  require bottom * large >= far_bottom * small + speck_bottom * rest
+
+  claim side * copies <= 3 * bottom
+
+  mul_monotonic(side * large, far_side * small + speck_side * rest, copies)
+  mul_monotonic(far_side * copies, 3 * far_bottom, small)
+  mul_monotonic(speck_side * copies, 3 * speck_bottom, rest)
 }

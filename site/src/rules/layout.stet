@@ -41,10 +41,11 @@ pub const max_rings = 4
 pub type RingCount = Int where 1 <= it <= max_rings
 type Radius = Int where 9 * millimeter <= it <= 162 * millimeter
 
-// The space that a ring takes up, on a disc of this size.
+// The space that a ring takes up, on a disc of this size. The hub grows with the disc, so there's
+// always room for a border, which does too.
 pub data Band { size: DiscSize, inner: Radius, outer: Radius }
   where 7 * millimeter <= outer - inner <= 62 * millimeter
-    and inner >= in_proportion(size, 16 * millimeter)
+    and inner >= 80 * size
     and outer <= slot_bottom(size) - slot_margin
 
 pub fn Band.middle(self) -> Int { (@inner + @outer) / 2 }
