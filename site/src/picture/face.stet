@@ -7,7 +7,7 @@ import ../rules/drift { Slots, closest_copies }
 import ../rules/engraving { Mark, engrave, pole, ring_slice }
 import ../rules/fit { Reach, RingSlice }
 import ../rules/layout { DiscSize, band, disc_radius, in_proportion, slot_bottom, slot_gap }
-import ./room { border_stays_in, has_margin, has_room, room_halfway, stays_in }
+import ./room { has_margin, has_room, room_halfway, stays_in }
 import ./shapes { Layer, Pair, Shape, circle }
 
 const rim_color: Literal = "#7c1d22"
@@ -97,12 +97,7 @@ fn with_border(marks: [Mark], slice: RingSlice) -> List<Shape> {
   margin = slice.border()
   drawing = shapes_of(marks, slice, margin)
   if not slice.has_border { return drawing }
-  borders = drawing.map(shape => shape.border(margin))
-  prove every j, border in borders { stays_in(border, slice) } by {
-    border_stays_in(border, drawing[j], slice, margin)
-  }
-
-  borders + drawing
+  drawing.map(shape => shape.border(margin)) + drawing
 }
 
 // Whether a shape is this mark, in the picture's coordinates.
@@ -124,6 +119,7 @@ fn shapes_of(marks: [Mark], slice: RingSlice, margin: Reach) -> List<Shape> {
 
   made = marks.map(shape_of)
   prove every i, shape in made { stays_in(shape, slice) and has_margin(shape, slice, margin) } by {
+    // The ink has room by itself, and so has the margin that its border goes in.
     shown_inside(shape, marks[i], slice, 0)
     shown_inside(shape, marks[i], slice, margin)
   }

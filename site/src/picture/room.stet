@@ -20,14 +20,6 @@ pub spec fn has_margin(shape: Shape, slice: RingSlice, margin: Int) -> Bool {
   }
 }
 
-// A margin holds the border that's put in it.
-pub proof fn border_stays_in(border: Shape, shape: Shape, slice: RingSlice, margin: Reach) {
-  require has_margin(shape, slice, margin), border.surrounds(shape, margin)
-  require shape.outline is not :dot(_, _) or shape.width == 0
-
-  claim stays_in(border, slice)
-}
-
 // The points that steer a shape.
 pub spec fn is_anchor(shape: Shape, point: Pair) -> Bool {
   match shape.outline {

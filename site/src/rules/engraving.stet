@@ -1,6 +1,6 @@
 // Works out where each line of each copy goes on the disc.
 import ./angles { evenly_spaced, full_turn }
-import ./circles { nearer_is_within, wider_is_within }
+import ./circles { nearer_is_within }
 import ./disc { Disc }
 import ./drawing { Drawing, Ink, Stroke }
 import ./drift { closest_copies }
@@ -139,5 +139,4 @@ pub proof fn ink_never_touches_a_slot(slice: RingSlice, spot: Spot, reach: Reach
   claim slice.band.inner * slice.band.inner <= x * x + y * y <= slice.band.outer * slice.band.outer
 
   nearer_is_within(x, y, spot.across.abs() + reach, spot.out + reach, slice.band.outer)
-  wider_is_within(x, y, slice.band.outer, limit)
 }

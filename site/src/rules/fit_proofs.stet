@@ -1,7 +1,7 @@
 // Why the search in `fit` always finds a size, and finds the largest.
 part of fit
 
-import ./circles { distance_scales, distances_add, is_within, nearer_is_within, wider_is_within }
+import ./circles { distance_scales, distances_add, is_within, nearer_is_within }
 import ./drawing { PenWidth, is_around }
 
 // At a scale of 1 any drawing is a speck in the middle of its slice, so the search can't fail.
@@ -36,9 +36,9 @@ proof fn middle_has_room(slice: RingSlice, speck: Int) {
   claim middle - speck >= slice.band.inner and speck * slice.copies <= 3 * (middle - speck)
   claim is_within(speck, middle + speck, slice.band.outer)
 
+  // The corner is no further out than the way to it along the two sides.
   prove speck <= 1400
   distances_add(speck, 0, speck, 0, middle + speck, middle + speck)
-  wider_is_within(speck, middle + speck, middle + 2 * speck, slice.band.outer)
 }
 
 // This is why the search can halve its range.
@@ -156,7 +156,6 @@ proof fn between_fits(
       far_top * small + (middle + speck) * rest,
       outer * large,
     )
-    distance_scales(side, top, outer, large)
   }
 }
 
@@ -182,6 +181,4 @@ proof fn between_slopes(
   claim side * copies <= 3 * bottom
 
   mul_monotonic(side * large, far_side * small + speck_side * rest, copies)
-  mul_monotonic(far_side * copies, 3 * far_bottom, small)
-  mul_monotonic(speck_side * copies, 3 * speck_bottom, rest)
 }
