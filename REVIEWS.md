@@ -63,3 +63,65 @@ this too, as its circles kept about 14 of their 61 points. A faster machine will
   first disc from a phone's window and with a notice showing.
 - Undo by keyboard from switches, sliders and menus, and in the middle of a sweep. A half typed name
   followed by a touch elsewhere. Moving a ring. Six widths, from 320 to 1,024 pixels.
+
+## 2027-01-08, a second review, of 647e98d
+
+I drove the built page in headless Chromium, and looked where the review above didn't. There are two
+more bugs, and the one above is still open. Places are the pad's, from its center, with y down.
+
+### Bug: Stride turns a single hand-drawn leg into a wide zigzag
+
+**Input.** On the first disc, Clear the Horse, which leaves Stride at 90. With the Pen, draw one
+upright leg of 24 points, where point i (0 to 23) is at y = 30 + 6i. Its x is 0 for three points, 1
+for the next three, and so on, which is a tremble of less than a pixel. A flamingo's body and neck
+can go above the dashed line, and the leg still zigzags.
+
+**The right answer** is a leg that swings, much as it does when every x is 0. That one is 6 to 9 mm
+long on paper, and bows by 0.5 mm at most. README.md says that "Stride swings whatever is below the
+dashed line, so that anything with legs can gallop", and motion.stet that "no drawing is torn
+apart".
+
+**What it did.** The pad shows a straight leg, but the copies have a zigzag like a spring, in the
+mirror and in the SVG. There its line is **11 to 31 mm long, and zigzags up to 5.9 mm from side to
+side**, from a tremble of 0.07 mm.
+- A smooth wave, with x = 2 sin(i / 2.2), is just as wide. A leg that steps sideways by 1 just once,
+  halfway down, gets a kink of 3 mm.
+- A new ring does it too, with the motion that it comes with.
+- It doesn't happen with Stride at 0, or with two such wavy legs that are 20 or 200 apart.
+
+### Bug: Paint and Erase take pieces while the pointer is off the pad
+
+**Input.** Swap for the Hare, and choose Erase. Press on bare paper at (−200, −150), drag straight
+up and off the pad to (−200, −260), go right to (200, −260), and let go.
+
+**The right answer** is no change. The pointer passes more than 60 above the ears, and "Paint and
+Erase take the piece that shows under the pointer, or a thin line that it only just misses".
+
+**What it did.** The Hare's upright ear was erased, and with Paint it turned scarlet. A line of my
+own that reached the pad's edge was erased in the same way. Undo brings them back.
+
+### For the owner to decide
+
+- **Scrolling on a phone can change the race.** At 390 by 700, put a finger on the left part of the
+  Horse's lane, and swipe straight down. The page scrolls, and the Horse goes from 13 copies to 10,
+  and runs backward. That's saved, and Bob does the same. A plain slider in Chromium does it too,
+  but here the lanes cross the screen. Should a swipe that scrolls leave them alone?
+- **A near miss can take a line that's wholly hidden.** Put a fine line from (−40, 4) to (40, 4) on
+  a gold shape, and cover it with a scarlet shape whose top edge is at y = 2. Erase on the gold at
+  (0, −3) removes the hidden line, so nothing seems to happen.
+- **In high contrast (forced colors), the inks and the lanes' sliders can't be seen.** Every ink and
+  nib but the chosen one is an empty circle, and a lane has no track or knob.
+- **Small screens.** At 320 pixels the name field shows "Horse" as "H…". On a phone held sideways,
+  at 667 by 375, the whole pad only fits with the toolbar over its top.
+
+### Tried, and found right
+
+- 600 random actions, with Undo, Escape and Tab in the middle of drags. Undoing them all gave the
+  first disc, redoing them gave the last, and the mirror was the same picture after a reload.
+- Paper: all 24 sizes on Letter, and the first disc with background graphics, a dark theme or a
+  tooltip showing. Opening the dialog 15 times adds no work to a print.
+- Real blur isn't dimmed, at up to five pixels to the CSS pixel.
+- Names: an input method, emoji at the length limit, typing at the front, and the field's own Undo.
+- Keeping: Back after another tab's change, with the browser's page cache and without, a frozen tab,
+  and storage that's blocked, which gets a notice. A second tab that only looks doesn't cost Undo.
+- Double clicks on Remove and Add a ring, moving a ring by keyboard, and a tiny circle by touch.
