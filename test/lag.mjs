@@ -4,10 +4,10 @@
 import assert from "node:assert/strict"
 import { test } from "node:test"
 import { withBrowser } from "./support/chromium.mjs"
+import { drawn, open } from "./support/workshop.mjs"
 
 const lane = "document.querySelector('.track input')"
 const count = "document.querySelector('.notches .chosen').textContent"
-const drawn = "new Promise((done) => requestAnimationFrame(() => requestAnimationFrame(done)))"
 
 // Each ring has 13 copies of this many points, in lines of 50.
 function shadedDisc(sizes) {
@@ -29,18 +29,6 @@ function shadedDisc(sizes) {
   }))
 
   return { slots: 12, rings }
-}
-
-async function open(tab, disc) {
-  await tab.run(`{
-    const chosen = new DataTransfer()
-    chosen.items.add(new File([${JSON.stringify(JSON.stringify(disc))}], "shaded.json"))
-    const field = document.querySelector("input[type=file]")
-    field.files = chosen.files
-    field.dispatchEvent(new Event("change", { bubbles: true }))
-  }`)
-
-  await tab.expect("document.querySelector('.lane strong').textContent", "Shaded")
 }
 
 const slide = (tab, drift) =>

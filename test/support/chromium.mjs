@@ -96,12 +96,18 @@ async function openTab(send, url) {
     assert.equal(await run(expression), wanted)
   }
 
+  const command = (method, params) => send(method, params, sessionId)
+  const box = (selector) =>
+    run(`document.querySelector("${selector}").getBoundingClientRect().toJSON()`)
+
+  // The place is in the window's pixels. This is answered once the page has taken the event.
+  const mouseAt = (type, at) =>
+    command("Input.dispatchMouseEvent", { type, ...at, button: "left", clickCount: 1 })
+
   // The place is given as shares of the element's width and height.
   async function mouse(type, selector, across, down) {
-    const box = await run(`document.querySelector("${selector}").getBoundingClientRect().toJSON()`)
-    const at = { x: box.x + across * box.width, y: box.y + down * box.height }
-    const event = { type, ...at, button: "left", clickCount: 1 }
-    await send("Input.dispatchMouseEvent", event, sessionId)
+    const { x, y, width, height } = await box(selector)
+    await mouseAt(type, { x: x + across * width, y: y + down * height })
   }
 
   async function click(selector, across = 0.5, down = 0.5) {
@@ -123,5 +129,5 @@ async function openTab(send, url) {
   await send("Performance.enable", { timeDomain: "threadTicks" }, sessionId)
   await send("Page.navigate", { url }, sessionId)
   await expect("document.querySelector('.lane') !== null", true)
-  return { run, expect, mouse, click, workTime, print }
+  return { command, run, expect, box, mouseAt, mouse, click, workTime, print }
 }

@@ -1,0 +1,94 @@
+#!/usr/bin/env node
+// Moves the pointer as a hand does, which doesn't wait for the page. A page test's moves do wait.
+import assert from "node:assert/strict"
+import { test } from "node:test"
+import { setTimeout as pause } from "node:timers/promises"
+import { withBrowser } from "./support/chromium.mjs"
+import { drawn, open, savedDisc } from "./support/workshop.mjs"
+
+const tools = ["Pen", "Shape", "Paint", "Erase"]
+const choose = (tab, tool) => tab.click(`.tool:nth-child(${tools.indexOf(tool) + 1})`)
+const strokes = (disc) => disc.rings[0].animal.drawing
+
+const line = (ink, width, points) => ({ ink, width, is_filled: false, points })
+
+function shading(points) {
+  const place = (j, i) => ({
+    x: -150 + ((7 * j) % 200) + 4 * i,
+    y: -50 + 3 * (j % 5) + 4 * i + (i % 2),
+  })
+
+  const row = (_, j) => line("chestnut", 6, Array.from({ length: 25 }, (_, i) => place(j, i)))
+  return Array.from({ length: points / 25 }, row)
+}
+
+// Gives the Horse more strokes and a border, and returns the drawing that it then has.
+async function addToHorse(tab, more) {
+  const disc = await savedDisc(tab)
+  strokes(disc).push(...more)
+  disc.rings[0].has_border = true
+  disc.rings[0].animal.name = "Shaded"
+  await open(tab, disc)
+  await tab.run(drawn)
+  return strokes(disc)
+}
+
+// Gives a function from the pad's places to the window's.
+async function padToWindow(tab) {
+  const box = await tab.box(".pad canvas")
+  return ({ x, y }) => ({
+    x: box.x + (x / 600 + 0.5) * box.width,
+    y: box.y + (y / 400 + 0.5) * box.height,
+  })
+}
+
+// Draws circles of radius 55 at y = -120, with 10 ms between moves and 250 ms between circles.
+async function drawCircles(tab, centers) {
+  const [toWindow, sent] = [await padToWindow(tab), []]
+  for (const center of centers) {
+    const path = Array.from({ length: 61 }, (_, i) => (i * Math.PI) / 30)
+      .map((turn) => toWindow({ x: center + 55 * Math.cos(turn), y: -120 + 55 * Math.sin(turn) }))
+
+    for (const [i, at] of path.entries()) {
+      sent.push(tab.mouseAt(i === 0 ? "mousePressed" : "mouseMoved", at))
+      await pause(10)
+    }
+
+    sent.push(tab.mouseAt("mouseReleased", path.at(-1)))
+    await pause(250)
+  }
+
+  await Promise.all(sent)
+}
+
+for (const [tool, points] of [["Pen", 0], ["Pen", 5000], ["Pen", 20000], ["Shape", 5000]]) {
+  test(`${tool} keeps every move of four quick circles, with ${points} points of shading`, () =>
+    withBrowser(async (browser) => {
+      const [tab, centers] = [await browser.start(), [-190, -65, 65, 190]]
+      if (points > 0) await addToHorse(tab, shading(points))
+      await choose(tab, tool)
+      await drawCircles(tab, centers)
+      const circles = strokes(await savedDisc(tab)).slice(20 + points / 25)
+      assert.deepEqual(circles.map((it) => it.points.length), [61, 61, 61, 61])
+      for (const [n, circle] of circles.entries()) {
+        assert.equal(circle.is_filled, tool === "Shape")
+        for (const [i, { x, y }] of circle.points.entries()) {
+          const last = circle.points[Math.max(i - 1, 0)]
+          assert.ok(Math.abs(Math.hypot(x - centers[n], y + 120) - 55) <= 1)
+          assert.ok(Math.hypot(x - last.x, y - last.y) <= 7)
+        }
+      }
+    }))
+}
+
+test("Erase takes the Horse's tail, and not a dot that it only went round", () =>
+  withBrowser(async (browser) => {
+    const tab = await browser.start()
+    const dot = line("leaf", 32, [{ x: -190, y: -120 }])
+    const before = await addToHorse(tab, [...shading(20000), dot])
+    await choose(tab, "Erase")
+    await drawCircles(tab, [-190])
+    const after = strokes(await savedDisc(tab))
+    assert.deepEqual(after.at(-1), dot)
+    assert.deepEqual(after, before.slice(1))
+  }))
