@@ -92,3 +92,80 @@ test("Erase takes the Horse's tail, and not a dot that it only went round", () =
     assert.deepEqual(after.at(-1), dot)
     assert.deepEqual(after, before.slice(1))
   }))
+
+// The same numbers from 0 to 1 on every run.
+function dice(seed) {
+  return () => (seed = (seed * 48271 + 11) % 2147483647) / 2147483647
+}
+
+// Presses at the path's first place and lets go at its last. If the page is stalled, it only hears
+// of the moves once they've all been made.
+async function trace(tab, pointer, path, isStalled) {
+  const finger = (type, touchPoints) =>
+    tab.command("Input.dispatchTouchEvent", { type, touchPoints })
+
+  const [press, move, release] = {
+    mouse: ["mousePressed", "mouseMoved", "mouseReleased"].map((it) => (at) => tab.mouseAt(it, at)),
+    finger: [
+      (at) => finger("touchStart", [at]),
+      (at) => finger("touchMove", [at]),
+      () => finger("touchEnd", []),
+    ],
+  }[pointer]
+
+  await press(path[0])
+  await tab.run(drawn)
+  const sent = []
+  if (isStalled) {
+    sent.push(tab.run("for (const end = Date.now() + 400; Date.now() < end; );"))
+    await pause(100)
+  }
+
+  for (const at of path.slice(1)) {
+    sent.push(move(at))
+    await (isStalled ? pause(5) : sent.at(-1))
+  }
+
+  await Promise.all([...sent, release(path.at(-1))])
+  await tab.run(drawn)
+}
+
+// It starts on the Horse's saddle, and may leave the pad.
+async function scribble(tab, roll) {
+  const others = Array.from({ length: 8 }, () => ({ x: 660 * roll() - 330, y: 460 * roll() - 230 }))
+  return [{ x: -20, y: -35 }, ...others].map(await padToWindow(tab))
+}
+
+// It goes more than halfway round the outer ring, in either direction.
+async function roundTheMirror(tab, roll) {
+  const [box, way] = [await tab.box(".glass"), roll() < 0.5 ? -1 : 1]
+  let turn = 7 * roll()
+  return Array.from({ length: 16 }, () => (turn += way * (0.3 + 0.1 * roll()))).map((angle) => ({
+    x: box.x + box.width * (0.5 + 0.37 * Math.sin(angle)),
+    y: box.y + box.height * (0.5 - 0.37 * Math.cos(angle)),
+  }))
+}
+
+for (const [seed, pointer] of ["mouse", "finger"].entries()) {
+  test(`any path of a ${pointer} makes the same change, however late the page hears of it`, (t) =>
+    withBrowser(async (browser) => {
+      const [tab, roll] = [await browser.start(), dice(20270108 + seed)]
+      await tab.click("[aria-label='Next flash']")
+      const first = await savedDisc(tab)
+      for (const tool of [...tools, "the mirror"]) {
+        await t.test(tool, async () => {
+          if (tools.includes(tool)) await choose(tab, tool)
+          const path = await (tools.includes(tool) ? scribble : roundTheMirror)(tab, roll)
+          const discs = []
+          for (const isStalled of [false, true]) {
+            await trace(tab, pointer, path, isStalled)
+            discs.push(await savedDisc(tab))
+            await tab.click("[aria-label=Undo]")
+          }
+
+          assert.notDeepEqual(discs[0], first)
+          assert.deepEqual(discs[1], discs[0])
+        })
+      }
+    }))
+}
