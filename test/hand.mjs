@@ -93,6 +93,18 @@ test("Erase takes the Horse's tail, and not a dot that it only went round", () =
     assert.deepEqual(after, before.slice(1))
   }))
 
+test("a line ends where it's let go, even in a browser that doesn't list the moves it merged", () =>
+  withBrowser(async (browser) => {
+    const tab = await browser.start()
+    await tab.run("delete PointerEvent.prototype.getCoalescedEvents")
+    const [toWindow, path] = [await padToWindow(tab), [0, 50, 100].map((x) => ({ x, y: 100 }))]
+    for (const [i, type] of ["mousePressed", "mouseMoved", "mouseReleased"].entries()) {
+      await tab.mouseAt(type, toWindow(path[i]))
+    }
+
+    assert.deepEqual(strokes(await savedDisc(tab)).at(-1).points, path)
+  }))
+
 // The same numbers from 0 to 1 on every run.
 function dice(seed) {
   return () => (seed = (seed * 48271 + 11) % 2147483647) / 2147483647

@@ -3,6 +3,7 @@ import browser
 import ./dial { Dial }
 import ./picture/canvas
 import ./picture/face { face }
+import ./pointer
 import ./rules/angles { radians }
 import ./rules/disc { Disc }
 import ./rules/exposure { open_angle }
@@ -16,7 +17,7 @@ pub view Mirror() {
   var push: Push? = none
 
   fn take_hold(event: PointerEvent) {
-    (x, y) = on_face(event)
+    (x, y) = on_face(pointer.place(event))
     found = Push.begin(studio.disc, x, y) else return
     if not studio.begin(:mirror, event) { return }
     studio.select(found.tint)
@@ -26,8 +27,7 @@ pub view Mirror() {
   fn drag(event: PointerEvent) {
     if not studio.is_held(:mirror, event) { return }
     var moved = @push else return
-    (x, y) = on_face(event)
-    moved.follow(x, y)
+    for (x, y) in pointer.path(event).map(on_face) { moved.follow(x, y) }
     studio.sketch(:ring(moved.tint, :drift(moved.drift())))
     @push = moved
   }
@@ -46,9 +46,9 @@ pub view Mirror() {
   </div>
 }
 
-fn on_face(event: PointerEvent) -> (F64, F64) {
+fn on_face(share: (F64, F64)) -> (F64, F64) {
   diameter = F64(2 * disc_radius(studio.disc.size))
-  ((event.x / event.width - 0.5) * diameter, (event.y / event.height - 0.5) * diameter)
+  (share.0 * diameter, share.1 * diameter)
 }
 
 fn is_detailed(disc: Disc) -> Bool {

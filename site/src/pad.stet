@@ -3,6 +3,7 @@ import browser
 import ./cursor { Cursor }
 import ./picture/canvas
 import ./picture/pad { paint_pad }
+import ./pointer
 import ./rules/drawing { Point, pad_height, pad_width }
 import ./rules/engraving { ring_slice }
 import ./rules/tools { Gesture }
@@ -30,14 +31,18 @@ pub view Pad() {
 
   fn put_down(at: Point) {
     @gesture = Gesture(toolbox.tool, toolbox.ink, toolbox.nib, studio.selected.animal.drawing)
-    move_to(at)
+    follow([at])
   }
 
-  fn move_to(at: Point) {
+  fn follow(path: [Point]) {
     if edit @gesture is some(gesture) {
-      gesture.move_to(at)
+      for at in path { gesture.move_to(at) }
       studio.sketch(:ring(studio.selected.tint, gesture.change()))
     }
+  }
+
+  fn drag(event: PointerEvent) {
+    if studio.is_held(:pad, event) { follow(pointer.path(event).map(on_pad)) }
   }
 
   <div class="pad">
@@ -45,21 +50,24 @@ pub view Pad() {
       role="img"
       aria-label="The slice to draw on"
       on.mount={watch(element)}
-      on.pointerdown={if studio.begin(:pad, event) { put_down(on_pad(event)) }}
-      on.pointermove={if studio.is_held(:pad, event) { move_to(on_pad(event)) }}
-      on.pointerup={studio.release(:pad, event)}
+      on.pointerdown={if studio.begin(:pad, event) { put_down(on_pad(pointer.place(event))) }}
+      on.pointermove={drag(event)}
+      on.pointerup={
+        drag(event)
+        studio.release(:pad, event)
+      }
       on.pointercancel={if studio.is_held(:pad, event) { studio.cancel() }}
     ></canvas>
     if studio.selected.animal.drawing.is_empty() { <p>"Draw an animal here, facing right."</p> }
-    <Cursor on.press={put_down(value)} on.drag={move_to(value)}/>
+    <Cursor on.press={put_down(value)} on.drag={follow([value])}/>
   </div>
 }
 
 // A stroke that leaves the pad runs along its edge, so that nothing is drawn where it can't be
 // seen.
-fn on_pad(event: PointerEvent) -> Point {
+fn on_pad(share: (F64, F64)) -> Point {
   Point.nearest(
-    (event.x / event.width - 0.5).clamp(-0.5, 0.5) * F64(pad_width),
-    (event.y / event.height - 0.5).clamp(-0.5, 0.5) * F64(pad_height),
+    share.0.clamp(-0.5, 0.5) * F64(pad_width),
+    share.1.clamp(-0.5, 0.5) * F64(pad_height),
   )
 }
