@@ -1,24 +1,11 @@
 // What's picked is compared with what's drawn, as the tests' own ruler measures it.
 import ../animals/stable
-import ../picture/ruler { Piece, Place, read_svg }
-import ../picture/shapes
+import ../picture/ruler { Place }
 import ./drawing { PenWidth }
-import ./sketches { line }
+import ./sketches { line, measure }
 
 // The ruler cuts each curve into eight straight lines, so it can be this far out.
 const doubt = 1.5
-
-// A unit of the pad becomes a millimeter.
-fn measure(drawing: [Stroke]) -> List<Piece> {
-  var file = "<svg xmlns='http://www.w3.org/2000/svg' width='2mm' height='2mm' viewBox='-1 -1 2 2'>"
-  file.add("<g stroke-linecap='round' stroke-linejoin='round'>")
-  for shape in drawing.map(shapes.of_stroke) {
-    file.add("<path d='{shape.path()}' stroke-width='{shape.width}'")
-    file.add(" fill='{shape.fill else "none"}' stroke='{shape.stroke else "none"}'/>")
-  }
-
-  read_svg(file + "</g></svg>")
-}
 
 // A line or a dot from the fine or the medium nib is hard to hit.
 fn is_hard_to_hit(stroke: Stroke) -> Bool {
