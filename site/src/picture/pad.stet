@@ -4,7 +4,7 @@ import math { pi }
 import ../rules/disc { Ring }
 import ../rules/drawing { pad_height, pad_width }
 import ../rules/fit { RingSlice }
-import ../rules/motion { hip_line }
+import ../rules/legs { hip_line }
 import ./canvas
 import ./shapes
 

@@ -1,11 +1,9 @@
 // Turns one drawing into a loop of poses, each a little further on than the last.
 import json { Json }
 import math { pi, tau }
-import ./drawing { Drawing, Point, Stroke, center_of }
+import ./drawing { Coordinate, Drawing, Point, Stroke, center_of }
 import ./drift { Copies }
-
-// Whatever is drawn below this line on the pad counts as legs.
-pub const hip_line = 40
+import ./legs { hip_line, is_one_leg }
 
 const leg_length = 130.0
 
@@ -60,12 +58,13 @@ pub fn poses(drawing: [Stroke], motion: Motion, copies: Copies) -> List<Drawing>
   })
 }
 
-// `legs` has the x of the hindmost and the foremost point below the hip line.
-type Body { center: Point, legs: (Int, Int) }
+// `legs` has the x of the hindmost and the foremost point below the hip line, unless it's one leg.
+type Body { center: Point, legs: (Coordinate, Coordinate)? }
 
-fn leg_span(drawing: [Stroke]) -> (Int, Int) {
-  xs = drawing.flat_map(stroke => stroke.points.filter(p => p.y > hip_line).map(p => Int(p.x)))
-  (xs.min() else 0, xs.max() else 0)
+fn leg_span(drawing: [Stroke]) -> (Coordinate, Coordinate)? {
+  if is_one_leg(drawing) { return none }
+  xs = drawing.flat_map(stroke => stroke.points.filter(p => p.y > hip_line).map(p => p.x))
+  (try xs.min(), try xs.max())
 }
 
 // A motion at one moment of its cycle.
@@ -97,11 +96,15 @@ fn Beat.move(self, point: Point, body: Body) -> Point {
 }
 
 // How far forward and up the stride carries a point. The forelegs are half a cycle from the hind
-// ones, and the change between them is gradual, so that no drawing is torn apart.
+// ones, and the change between them is gradual, so that no drawing is torn apart. A single leg
+// is all foreleg.
 fn Beat.step(self, point: Point, body: Body) -> (F64, F64) {
   if point.y <= hip_line { return (0.0, 0.0) }
-  (hind, fore) = body.legs
-  along = if hind == fore { 1.0 } else { F64(point.x - hind) / F64(fore - hind) }
+  along = match body.legs {
+    some((hind, fore)) if hind != fore => F64(point.x - hind) / F64(fore - hind)
+    else => 1.0
+  }
+
   forwardness = (2.0 * along - 0.5).clamp(0.0, 1.0)
   depth = F64(point.y - hip_line) / leg_length
 

@@ -1,6 +1,7 @@
 // Finds the stroke that's under the pointer. It goes by the shapes that the pad draws, since their
 // curves can be far from the straight lines between a stroke's points.
-import ../picture/shapes { Bend, Pair, Shape }
+import ../picture/shapes { Shape }
+import ./curves { Place, place, straightened }
 import ./drawing { Point, Stroke }
 
 // A near miss can be this far from the ink.
@@ -8,8 +9,6 @@ const slack = 5.0
 
 // Ink that's no wider than this is hard to hit.
 const thin_width = 14
-
-type Place = (F64, F64)
 
 // The position of the stroke that shows at a point. A near miss counts on bare paper, and for a
 // thin line that lies over a wider piece.
@@ -57,28 +56,6 @@ fn gap_to(shape: Shape, at: Place) -> F64 {
     }
     :ornament(_) => panic("a stroke isn't an ornament")
   }
-}
-
-fn place(pair: Pair) -> Place { (F64(pair.0), F64(pair.1)) }
-
-// Cuts a curve into straight lines, which stay within a quarter of a unit of it.
-fn straightened(start: Pair, bends: [Bend]) -> List<Place> {
-  var line: List<Place> = [place(start)]
-  for bend in bends {
-    (from, corner, end) = (line[line.size - 1], place(bend.corner), place(bend.end))
-    sharpness = (from.0 - 2.0 * corner.0 + end.0).abs() + (from.1 - 2.0 * corner.1 + end.1).abs()
-    steps = sharpness.sqrt().to_int_clamped() + 1
-    for step in 1..=steps {
-      share = F64(step) / F64(steps)
-      line.push(between(between(from, corner, share), between(corner, end, share), share))
-    }
-  }
-
-  line
-}
-
-fn between(from: Place, to: Place, share: F64) -> Place {
-  (from.0 + share * (to.0 - from.0), from.1 + share * (to.1 - from.1))
 }
 
 fn distance_to_line(at: Place, from: Place, to: Place) -> F64 {

@@ -1,6 +1,6 @@
 // What's picked is compared with what's drawn, as the tests' own ruler measures it.
 import ../animals/stable
-import ../picture/ruler { Place }
+import ../picture/ruler
 import ./drawing { PenWidth }
 import ./sketches { line, measure }
 
@@ -16,7 +16,7 @@ fn expect_true_picks(drawing: [Stroke], reach: Int, step: Int) {
   pieces = measure(drawing)
   for x in -reach..=reach by step {
     for y in -reach..=reach by step {
-      gaps = pieces.map(piece => piece.gap(Place { x: F64(x), y: F64(y) }))
+      gaps = pieces.map(piece => piece.gap(ruler.Place { x: F64(x), y: F64(y) }))
       picked = pick(drawing, Point { x, y }) else {
         expect gaps.all(gap => gap > 5.0 - doubt)
         continue

@@ -1,0 +1,76 @@
+// Tells one leg from several, by the ink that the pad shows below its dashed line.
+import ../picture/shapes { Shape }
+import ./curves { Place, between, place, straightened }
+import ./drawing { Stroke }
+
+// Whatever is drawn below this line on the pad counts as legs.
+pub const hip_line = 40
+
+// Ink that's this wide is taken for several legs, even if they touch.
+const several_width = 60.0
+
+// A stretch of the pad's width.
+type Span { left: F64, right: F64 }
+
+// Whether the ink below the line is less than 60 wide, with no upright gap in it.
+pub fn is_one_leg(drawing: [Stroke]) -> Bool {
+  var spans = List<Span>(), left = F64.infinity(), right = -F64.infinity()
+  for stroke in drawing {
+    if stroke.points.all(point => 2 * (hip_line - point.y) >= stroke.width) { continue }
+    for span in spans_below(shapes.of_stroke(stroke)) {
+      left = min(left, span.left)
+      right = max(right, span.right)
+      if right - left >= several_width { return false }
+      spans.push(span)
+    }
+  }
+
+  spans.sort_with((a, b) => a.left < b.left)
+  var reached = left
+  for span in spans {
+    if span.left > reached { return false }
+    reached = max(reached, span.right)
+  }
+
+  not spans.is_empty()
+}
+
+// A fill adds nothing, since some of its outline is always straight below it.
+fn spans_below(shape: Shape) -> List<Span> {
+  (line, radius): (List<Place>, F64) = match shape.outline {
+    :blank => return []
+    :dot(center, size) => ([place(center), place(center)], F64(size))
+    :curve(start, bends, _) => (straightened(start, bends), F64(shape.width) / 2.0)
+    :ornament(_) => panic("a stroke isn't an ornament")
+  }
+
+  var spans = List<Span>()
+  for i in 1..line.size {
+    if span_below(line[i - 1], line[i], radius) is some(span) { spans.push(span) }
+  }
+
+  spans
+}
+
+// The ink of a straight line reaches furthest at a round end, or where a side crosses the hip line.
+fn span_below(from: Place, to: Place, radius: F64) -> Span? {
+  hip = F64(hip_line)
+  var xs = List<F64>()
+  for (x, y) in [from, to] {
+    above = max(hip - y, 0.0)
+    if above >= radius { continue }
+    half = (radius * radius - above * above).sqrt()
+    xs.extend([x - half, x + half])
+  }
+
+  (dx, dy) = (to.0 - from.0, to.1 - from.1)
+  if dy != 0.0 {
+    for side in [-radius, radius] {
+      (across, down) = (side * dy / dx.hypot(dy), -side * dx / dx.hypot(dy))
+      share = (hip - from.1 - down) / dy
+      if 0.0 < share < 1.0 { xs.push(between(from, to, share).0 + across) }
+    }
+  }
+
+  Span { left: try xs.min(), right: try xs.max() }
+}
