@@ -111,7 +111,7 @@ function dice(seed) {
 }
 
 // Presses at the path's first place and lets go at its last. If the page is stalled, it only hears
-// of the moves once they've all been made.
+// of all that afterward.
 async function trace(tab, pointer, path, isStalled) {
   const finger = (type, touchPoints) =>
     tab.command("Input.dispatchTouchEvent", { type, touchPoints })
@@ -125,19 +125,19 @@ async function trace(tab, pointer, path, isStalled) {
     ],
   }[pointer]
 
-  await press(path[0])
-  await tab.run(drawn)
   const sent = []
   if (isStalled) {
-    sent.push(tab.run("for (const end = Date.now() + 400; Date.now() < end; );"))
+    sent.push(tab.run("for (const end = Date.now() + 500; Date.now() < end; );"))
     await pause(100)
   }
 
-  for (const at of path.slice(1)) {
-    sent.push(move(at))
+  for (const [i, at] of path.entries()) {
+    sent.push(i === 0 ? press(at) : move(at))
     await (isStalled ? pause(5) : sent.at(-1))
   }
 
+  // A finger that's lifted on the move would fling the page.
+  await pause(150)
   await Promise.all([...sent, release(path.at(-1))])
   await tab.run(drawn)
 }
@@ -181,3 +181,29 @@ for (const [seed, pointer] of ["mouse", "finger"].entries()) {
       }
     }))
 }
+
+// The browser scrolls by itself then, and never tells the page that it took the finger.
+test("a swipe from any slider only scrolls, even while the page is stalled", () =>
+  withBrowser(async (browser) => {
+    const [tab, roll] = [await browser.start(), dice(5)]
+    await tab.click("[aria-label='Next flash']")
+    const phone = { width: 390, height: 700, deviceScaleFactor: 1, mobile: true }
+    await tab.command("Emulation.setDeviceMetricsOverride", phone)
+    const sliders = "[...document.querySelectorAll('[type=range]')]"
+    const knobs = `${sliders}.map((it) => it.value)`
+    const before = await tab.run(knobs)
+    await tab.run(`addEventListener("pointerdown", (event) => (window.touched = event.target))`)
+    for (const i of before.keys()) {
+      await tab.run(`${sliders}[${i}].scrollIntoView({ block: "center" }); ${drawn}`)
+      const box = await tab.run(`${sliders}[${i}].getBoundingClientRect().toJSON()`)
+      const [x, y] = [box.x + roll() * box.width, box.y + box.height / 2]
+      const [slant, top] = [roll() - 0.5, await tab.run("scrollY")]
+      const path = [0, 20, 40, 60].map((down) => ({ x: x + slant * down, y: y + down }))
+      await trace(tab, "finger", path, true)
+      await tab.expect(`scrollY < ${top}`, true)
+      assert.equal(await tab.run(`${sliders}.indexOf(touched)`), i)
+      assert.deepEqual(await tab.run(knobs), before)
+    }
+
+    assert.ok(await tab.run("document.querySelector('[aria-label=Undo]').disabled"))
+  }))

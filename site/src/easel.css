@@ -21,7 +21,7 @@
 }
 
 .movements input { margin: 0; }
-.movements [type="range"] { width: 100%; height: 1.25rem; min-height: 0; }
+.movements .amount { width: 100%; height: 1.25rem; min-height: 0; }
 
 .stable { display: grid; grid-template-columns: repeat(6, minmax(0, 1fr)); gap: 0.4rem; }
 

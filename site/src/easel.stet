@@ -4,6 +4,7 @@ import ./pad { Pad }
 import ./portrait { Portrait }
 import ./rules/commentary
 import ./rules/motion { Movement }
+import ./slider { Slider }
 import ./studio
 import ./toolbox { Paints, Tools }
 
@@ -43,14 +44,14 @@ view Movements() {
     for movement in Movement.all {
       <label>
         {movement.label}
-        <input
-          type="range"
+        <Slider
+          class="amount"
           min="0"
           max="100"
           step="5"
-          value={studio.selected.animal.motion.amount(movement)}
-          on.input={studio.try_out(:ring(studio.selected.tint, :movement(movement, value)))}
-          on.change={studio.settle()}
+          amount={studio.selected.animal.motion.amount(movement)}
+          on.slide={studio.try_out(:ring(studio.selected.tint, :movement(movement, value)))}
+          on.settle={studio.settle()}
         />
       </label>
     }

@@ -17,7 +17,7 @@ pub view Mirror() {
   var push: Push? = none
 
   fn take_hold(event: PointerEvent) {
-    (x, y) = on_face(pointer.place(event))
+    (x, y) = on_face(pointer.press(event))
     found = Push.begin(studio.disc, x, y) else return
     if not studio.begin(:mirror, event) { return }
     studio.select(found.tint)

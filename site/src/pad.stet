@@ -50,7 +50,7 @@ pub view Pad() {
       role="img"
       aria-label="The slice to draw on"
       on.mount={watch(element)}
-      on.pointerdown={if studio.begin(:pad, event) { put_down(on_pad(pointer.place(event))) }}
+      on.pointerdown={if studio.begin(:pad, event) { put_down(on_pad(pointer.press(event))) }}
       on.pointermove={drag(event)}
       on.pointerup={
         drag(event)

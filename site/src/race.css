@@ -44,7 +44,7 @@ header { flex-wrap: wrap; }
 .track { flex: 1 1 8rem; }
 
 /* The track has no filled side, since a drift is measured from its middle. */
-.track input {
+.track .drift {
   appearance: none;
   display: block;
   width: 100%;
@@ -55,10 +55,10 @@ header { flex-wrap: wrap; }
   cursor: ew-resize;
 }
 
-.track input::-webkit-slider-runnable-track { height: var(--thumb); background: none; }
-.track input::-moz-range-track, .track input::-moz-range-progress { background: none; }
+.track .drift::-webkit-slider-runnable-track { height: var(--thumb); background: none; }
+.track .drift::-moz-range-track, .track .drift::-moz-range-progress { background: none; }
 
-.track input::-webkit-slider-thumb {
+.track .drift::-webkit-slider-thumb {
   margin: 0;
   border-image: none;
   box-shadow: none;
@@ -70,7 +70,7 @@ header { flex-wrap: wrap; }
   background: var(--brass);
 }
 
-.track input::-moz-range-thumb {
+.track .drift::-moz-range-thumb {
   width: var(--thumb);
   height: var(--thumb);
   border: 0;

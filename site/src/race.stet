@@ -5,6 +5,7 @@ import ./portrait { Portrait }
 import ./rules/commentary
 import ./rules/disc { Ring, Tint }
 import ./rules/drift { max_drift, max_slots, min_slots, notches }
+import ./slider { Slider }
 import ./studio
 
 fn add_ring() {
@@ -68,15 +69,15 @@ view Lane(ring: Ring) {
       <small class="pace muted">{commentary.pace(studio.disc, ring)}</small>
     </button>
     <div class="track">
-      <input
-        type="range"
+      <Slider
+        class="drift"
         aria-label="Drift of {@name}"
         aria-valuetext={commentary.pace(studio.disc, ring)}
         min={-max_drift}
         max={max_drift}
-        value={ring.drift}
-        on.input={studio.try_out(:ring(ring.tint, :drift(value)))}
-        on.change={studio.settle()}
+        amount={ring.drift}
+        on.slide={studio.try_out(:ring(ring.tint, :drift(value)))}
+        on.settle={studio.settle()}
       />
       <Notches chosen={studio.disc.copies(ring)}/>
     </div>

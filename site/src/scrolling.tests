@@ -1,7 +1,9 @@
 // Scrolling the page never changes the disc.
+import json
 import random
 import test_tabs { BrowserTab, becomes_true, css, open_blank_tab }
 import ./animals/stable
+import ./rules/disc { Disc, Ring }
 import ./looking { copies, mirror, open_still, pad, point_on_mirror, point_on_pad, saved_disc }
 
 with test_tabs
@@ -52,6 +54,24 @@ test "a swipe that starts on a lane or on Bob only scrolls, and a tap still sets
   expect copies(tab)[0] == "13" and tab.value("Drift of Horse") == "28" and tab.is_disabled("Undo")
 }
 
+test "a slider that was swiped from still follows the disc, and a mouse" {
+  set_time_limit(120s)
+  tab = open_phone()
+  tab.focus("Bob")
+  swipe(tab, "Bob", 0.9, (0.0, 60.0))
+  tab.store(:unsent, "disc", json.encode(Disc(12, Ring { tint: :sky, animal: stable.animals[2] })))
+  expect becomes_true(1s, () => tab.value("Bob") == "60")
+  box = tab.bounding_box("Bob")
+  tab.point_at("Bob", 2.0, box.height / 2.0)
+  tab.pointer_down()
+  expect tab.value("Bob") == "0"
+  tab.point_at("Bob", box.width + 20.0, 50.0)
+  tab.pointer_up()
+  expect saved_disc(tab).rings[0].animal.motion.bob == 100
+  tab.tap("Undo")
+  expect tab.value("Bob") == "60" and tab.is_disabled("Undo")
+}
+
 const sliders: List<Text> = [
   "Speed", "Bob", "Lean", "Stretch", "Stride", "Drift of Dobbin", "Drift of Ostrich",
   "Drift of Tortoise",
@@ -79,7 +99,11 @@ test "no swipe that scrolls changes anything, wherever it starts and whatever is
   var dice = random.new(3)
   for control in sliders + other_controls {
     for down in [-60.0, 60.0] {
-      swipe(tab, control, 0.05 + 0.9 * dice.float(), (100.0 * dice.float() - 50.0, down))
+      (box, share) = (tab.bounding_box(control), 0.05 + 0.9 * dice.float())
+
+      // It slants away from the nearer edge of the window, which a finger can't pass.
+      slant = if box.x + share * box.width < 195.0 { 50.0 } else { -50.0 }
+      swipe(tab, control, share, (slant * dice.float(), down))
       expect state(tab) == before
     }
   }

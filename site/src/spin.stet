@@ -1,6 +1,7 @@
 // Spins the disc, and has the controls for that.
 import icons { Icon }
 import ./rules/angles { flash_after, full_turn, last_flash }
+import ./slider { Slider }
 import ./studio
 
 type TurnsAMinute = Int where 10 <= it <= 120
@@ -68,7 +69,10 @@ pub view SpinControls() {
         <Icon name={icons.step_forward}/>
       </button>
     </div>
-    <label>"Speed" <input type="range" min="10" max="120" step="5" value={edit @speed}/></label>
+    <label>
+      "Speed"
+      <Slider class="speed" min="10" max="120" step="5" amount={@speed} on.slide={@speed = value}/>
+    </label>
     <small class="readout muted">
       if @is_spinning {
         "{@flashes_a_second.round_to(1)} flashes a second"

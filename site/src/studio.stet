@@ -1,4 +1,5 @@
 // The disc that's being worked on, with its history and the gesture that's under way.
+import browser
 import storage
 import extra/undo
 import widgets/toasts
@@ -136,6 +137,14 @@ fn finish() {
 pub fn cancel() {
   @grip = none
   @pending = none
+}
+
+// If the page moved under a pointer that's held down, its tool would take in all that went by.
+task hold_page_still {
+  run while @grip is some(:pointer(_, _))
+
+  window.on_wheel(event => event.prevent_default(), passive: false)
+  await until false
 }
 
 // A button that's let go in another window is never reported.
