@@ -1,10 +1,11 @@
 import json
 import test_tabs { css, wait }
+import ./animals/stable
 import ./rules/disc { Animal, Disc, Ring }
-import ./rules/sketches { line }
+import ./rules/sketches { line, pairs }
 import ./looking {
   color_on_disc, color_on_pad, draw, mirror, open_still, pad, pad_pixel, patches, pixel,
-  point_on_pad,
+  point_on_pad, saved_disc,
 }
 
 with test_tabs
@@ -95,6 +96,37 @@ test "erasing nothing is no step, and choosing an ink puts the eraser down" {
   tab.click("Gold")
   draw(tab, [(220, 100)])
   expect color_on_pad(tab, 220, 100) == "gold"
+}
+
+const over_the_top: List<(Int, Int)> = [(-200, -150), (-200, -260), (200, -260)]
+
+test "Paint and Erase take nothing from above the pad, where the Pen runs along its edge" {
+  set_time_limit(120s)
+  tab = open_still()
+  tab.click("Swap for Hare")
+  hare = saved_disc(tab)
+  for tool in ["Erase", "Paint"] {
+    tab.click(tool)
+    draw(tab, over_the_top)
+    expect saved_disc(tab) == hare
+  }
+
+  for tool in ["Pen", "Shape"] {
+    tab.click(tool)
+    draw(tab, over_the_top)
+    expect saved_disc(tab).rings[0].animal.drawing.last().map(pairs)
+      == [(-200, -150), (-200, -200), (200, -200)]
+  }
+}
+
+test "a sweep goes on when it comes back to the pad, and is still one step" {
+  tab = open_still()
+  for button in ["Swap for Hare", "Erase"] { tab.click(button) }
+  hare = stable.animals[2].drawing
+  draw(tab, over_the_top + [(200, -150), (130, -150)])
+  expect saved_disc(tab).rings[0].animal.drawing == hare[..4] + hare[5..]
+  tab.click("Undo")
+  expect saved_disc(tab).rings[0].animal.drawing == hare
 }
 
 test "Clear empties the slice, and Undo brings the animal back" {
