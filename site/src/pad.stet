@@ -4,7 +4,8 @@ import ./cursor { Cursor }
 import ./picture/canvas
 import ./picture/pad { paint_pad }
 import ./pointer
-import ./rules/drawing { Point, pad_height, pad_width }
+import ./rules/curves { Place }
+import ./rules/drawing { pad_height, pad_width }
 import ./rules/engraving { ring_slice }
 import ./rules/tools { Gesture }
 import ./studio
@@ -29,12 +30,12 @@ pub view Pad() {
     if @pen is some(pen) { paint_pad(pen, @width, @ring, @slice) }
   }
 
-  fn put_down(at: Point) {
+  fn put_down(at: Place) {
     @gesture = Gesture(toolbox.tool, toolbox.ink, toolbox.nib, studio.selected.animal.drawing)
     follow([at])
   }
 
-  fn follow(path: [Point]) {
+  fn follow(path: [Place]) {
     if edit @gesture is some(gesture) {
       for at in path { gesture.move_to(at) }
       studio.sketch(:ring(studio.selected.tint, gesture.change()))
@@ -42,7 +43,7 @@ pub view Pad() {
   }
 
   fn drag(event: PointerEvent) {
-    if studio.is_held(:pad, event) { follow(pointer.path(event).map(on_pad)) }
+    if studio.is_held(:pad, event) { follow(pointer.path(event).map(from_center)) }
   }
 
   <div class="pad">
@@ -50,7 +51,7 @@ pub view Pad() {
       role="img"
       aria-label="The slice to draw on"
       on.mount={watch(element)}
-      on.pointerdown={if studio.begin(:pad, event) { put_down(on_pad(pointer.press(event))) }}
+      on.pointerdown={if studio.begin(:pad, event) { put_down(from_center(pointer.press(event))) }}
       on.pointermove={drag(event)}
       on.pointerup={
         drag(event)
@@ -59,15 +60,8 @@ pub view Pad() {
       on.pointercancel={if studio.is_held(:pad, event) { studio.cancel() }}
     ></canvas>
     if studio.selected.animal.drawing.is_empty() { <p>"Draw an animal here, facing right."</p> }
-    <Cursor on.press={put_down(value)} on.drag={follow([value])}/>
+    <Cursor on.press={put_down(value.place())} on.drag={follow([value.place()])}/>
   </div>
 }
 
-// A stroke that leaves the pad runs along its edge, so that nothing is drawn where it can't be
-// seen.
-fn on_pad(share: (F64, F64)) -> Point {
-  Point.nearest(
-    share.0.clamp(-0.5, 0.5) * F64(pad_width),
-    share.1.clamp(-0.5, 0.5) * F64(pad_height),
-  )
-}
+fn from_center(share: (F64, F64)) -> Place { (share.0 * F64(pad_width), share.1 * F64(pad_height)) }

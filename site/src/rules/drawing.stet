@@ -1,5 +1,6 @@
 // What the maker draws. Coordinates are those of the drawing pad, from its center, with y down.
 import json { Json }
+import ./curves { Place }
 
 pub const pad_width = 600
 pub const pad_height = 400
@@ -39,6 +40,8 @@ pub fn Point.nearest(x: F64, y: F64) -> Point {
     y: y.round().to_int_clamped(-max_coordinate, max_coordinate),
   }
 }
+
+pub fn Point.place(self) -> Place { (F64(@x), F64(@y)) }
 
 pub fn Point.distance(self, other: Point) -> F64 { F64(other.x - @x).hypot(F64(other.y - @y)) }
 

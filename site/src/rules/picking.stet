@@ -17,7 +17,7 @@ pub fn pick(drawing: [Stroke], point: Point) -> Int? {
   for i, stroke in reverse drawing {
     if is_far_off(stroke, point) { continue }
     shape = shapes.of_stroke(stroke)
-    gap = gap_to(shape, (F64(point.x), F64(point.y)))
+    gap = gap_to(shape, point.place())
     is_thin = stroke.width <= thin_width and shape.outline is not :curve(_, _, true)
     if gap <= 0.0 {
       return if is_thin { i } else { near_and_thin else i }

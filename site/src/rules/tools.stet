@@ -1,6 +1,7 @@
 // What a tool does to a drawing as it's moved over the pad.
+import ./curves { Place }
 import ./disc { RingChange }
-import ./drawing { Drawing, Ink, PenWidth, Point, Stroke }
+import ./drawing { Drawing, Ink, PenWidth, Point, Stroke, pad_height, pad_width }
 import ./picking { pick }
 
 pub type Tool = pen | shape | paint | eraser
@@ -31,7 +32,15 @@ pub fn Gesture.new(tool: Tool, ink: Ink, nib: Nib, drawing: [Stroke]) -> Gesture
   Gesture { tool, ink, nib, drawing }
 }
 
-pub fn Gesture.move_to(edit self, point: Point) {
+// A stroke that leaves the pad runs along its edge, so that nothing is drawn where it can't be
+// seen.
+fn nearest_on_pad(at: Place) -> Point {
+  (right, bottom) = (F64(pad_width / 2), F64(pad_height / 2))
+  Point.nearest(at.0.clamp(-right, right), at.1.clamp(-bottom, bottom))
+}
+
+pub fn Gesture.move_to(edit self, to: Place) {
+  point = nearest_on_pad(to)
   last = @points.last() else point
   if not @points.is_empty() and last.distance(point) < least_step { return }
   if @tool is :paint | :eraser { @pick_along(last, point) }

@@ -1,10 +1,11 @@
+import random
 import ./sketches { line }
 
 const corners: List<(Int, Int)> = [(-100, -100), (100, -100), (100, 100), (-100, 100)]
 
 fn use(tool: Tool, drawing: [Stroke], path: [(Int, Int)]) -> RingChange {
   var gesture = Gesture(tool, :gold, :fine, drawing)
-  for (x, y) in path { gesture.move_to(Point { x, y }) }
+  for (x, y) in path { gesture.move_to((F64(x), F64(y))) }
   gesture.change()
 }
 
@@ -57,4 +58,72 @@ test "a thin line or a dot is picked by a near miss, even over a fill or a broad
   })
 
   expect [8, 9].map(y => use(:eraser, [under, thin], [(0, y)])) == [:erase([1]), :erase([0])]
+}
+
+// Dots of width 6, every 20 units all round the pad's edge, and again 20 further in.
+fn fringe() -> List<(Int, Int)> {
+  List
+    .filled_by(31 * 21, i => (20 * (i % 31) - 300, 20 * (i / 31) - 200))
+    .filter(((x, y)) => x.abs() >= 280 or y.abs() >= 180)
+}
+
+// A path that goes on and off the pad, by leaps, by trembles and along its edges.
+fn wander(seed: Int) -> List<(Int, Int)> {
+  var dice = random.new(seed), x = dice.below(601) - 300, y = dice.below(401) - 200
+  var path: List<(Int, Int)> = [(x, y)]
+  for _ in 0..6 {
+    (sign, little) = (2 * dice.below(2) - 1, dice.below(7) - 3)
+    match dice.below(6) {
+      0 => x = sign * 300 + little
+      1 => y = sign * 200 + little
+      2 => (x, y) = (x + little, y + dice.below(7) - 3)
+      3 => (x, y) = (dice.below(5001) - 2500, dice.below(3001) - 1500)
+      else => (x, y) = (dice.below(901) - 450, dice.below(701) - 350)
+    }
+
+    path.push((x, y))
+  }
+
+  path
+}
+
+// The places on the pad that a pointer passes, no more than a unit apart. `margin` makes the pad
+// that much larger.
+fn visited(path: [(Int, Int)], margin: F64) -> List<(F64, F64)> {
+  var places = List<(F64, F64)>()
+  for i in 1..path.size {
+    ((x, y), (to_x, to_y)) = (path[i - 1], path[i])
+    steps = (to_x - x).abs() + (to_y - y).abs() + 1
+    for step in 0..=steps {
+      share = F64(step) / F64(steps)
+      places.push((F64(x) + share * F64(to_x - x), F64(y) + share * F64(to_y - y)))
+    }
+  }
+
+  places.filter(((x, y)) => x.abs() <= 300.0 + margin and y.abs() <= 200.0 + margin)
+}
+
+fn is_within(reach: F64, places: [(F64, F64)], dot: (Int, Int)) -> Bool {
+  places.any(((x, y)) => (x - F64(dot.0)).hypot(y - F64(dot.1)) <= reach)
+}
+
+test "a sweep takes the dots that the pointer crossed on the pad, and none that it didn't come near" {
+  set_time_limit(120s)
+  dots = fringe()
+  drawing = dots.map(dot => line([dot], width: 6))
+  for seed in 0..200 {
+    path = wander(seed)
+    :erase(picked) = use(:eraser, drawing, path) else panic("the eraser only erases")
+    expect use(:paint, drawing, path) == :paint(picked, :gold)
+
+    // A dot's ink and a near miss reach 8, and a tremble of up to 5 may have been left out.
+    (surely, maybe) = (visited(path, 0.0), visited(path, 1.0))
+    for i, dot in dots {
+      expect if picked.has(i) {
+        is_within(14.0, maybe, dot)
+      } else {
+        not is_within(1.0, surely, dot)
+      }
+    }
+  }
 }
