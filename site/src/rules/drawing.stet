@@ -45,10 +45,6 @@ pub fn Point.place(self) -> Place { (F64(@x), F64(@y)) }
 
 pub fn Point.distance(self, other: Point) -> F64 { F64(other.x - @x).hypot(F64(other.y - @y)) }
 
-pub fn Point.toward(self, other: Point, share: F64) -> Point {
-  Point.nearest(F64(@x) + share * F64(other.x - @x), F64(@y) + share * F64(other.y - @y))
-}
-
 // The middle of the box that holds all of these drawings, or of the pad if they're blank.
 pub fn center_of(drawings: [Drawing]) -> Point {
   claim drawings.all(drawing => is_around(drawing, result))

@@ -1,5 +1,5 @@
 // What a tool does to a drawing as it's moved over the pad.
-import ./curves { Place }
+import ./curves { Place, between }
 import ./disc { RingChange }
 import ./drawing { Drawing, Ink, PenWidth, Point, Stroke, pad_height, pad_width }
 import ./picking { pick }
@@ -18,12 +18,14 @@ const outline_width = 5
 const least_step = 5.0
 
 // One use of a tool, from the press to the release. `picked` has positions in the drawing as it was
-// at the press, so a stroke that the eraser uncovers is safe until the next one.
+// at the press, so a stroke that the eraser uncovers is safe until the next one. `pointer` is where
+// it was last reported, which may be off the pad.
 pub type Gesture {
   tool: Tool,
   ink: Ink,
   nib: Nib,
   drawing: Drawing,
+  pointer: Place? = none,
   points: List<Point> = [],
   picked: List<Int> = [],
 }
@@ -39,19 +41,30 @@ fn nearest_on_pad(at: Place) -> Point {
   Point.nearest(at.0.clamp(-right, right), at.1.clamp(-bottom, bottom))
 }
 
+fn is_on_pad(at: Place) -> Bool { Point.nearest(at.0, at.1) == nearest_on_pad(at) }
+
 pub fn Gesture.move_to(edit self, to: Place) {
-  point = nearest_on_pad(to)
-  last = @points.last() else point
-  if not @points.is_empty() and last.distance(point) < least_step { return }
-  if @tool is :paint | :eraser { @pick_along(last, point) }
+  from = replace(edit @pointer, to) else to
+  (point, is_sweep) = (nearest_on_pad(to), @tool is :paint | :eraser)
+  if is_sweep and not (is_on_pad(from) and is_on_pad(to)) {
+    // Here every unit counts, since the pointer may only graze the pad, or only just miss it.
+    @pick_along(from, to, 1.0)
+  } else {
+    last = @points.last() else point
+    if not @points.is_empty() and last.distance(point) < least_step { return }
+    if is_sweep { @pick_along(last.place(), point.place(), least_step) }
+  }
+
   @points.push(point)
 }
 
 // A fast pointer is only reported here and there, so this fills in its path.
-fn Gesture.pick_along(edit self, from: Point, to: Point) {
-  steps = (from.distance(to) / least_step).to_int_clamped() + 1
+fn Gesture.pick_along(edit self, from: Place, to: Place, spacing: F64) {
+  steps = ((to.0 - from.0).hypot(to.1 - from.1) / spacing).to_int_clamped() + 1
   for step in 1..=steps {
-    found = pick(@drawing, from.toward(to, F64(step) / F64(steps))) else continue
+    at = between(from, to, F64(step) / F64(steps))
+    if not is_on_pad(at) { continue }
+    found = pick(@drawing, Point.nearest(at.0, at.1)) else continue
     if not @picked.has(found) { @picked.push(found) }
   }
 }

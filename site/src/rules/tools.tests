@@ -127,3 +127,13 @@ test "a sweep takes the dots that the pointer crossed on the pad, and none that 
     }
   }
 }
+
+test "a pointer that only just slips off the pad takes nothing as it runs along outside" {
+  edge = [line([(100, -200)])]
+  expect use(:eraser, edge, [(0, -199), (0, -201), (290, -201)]) == :erase([])
+  expect use(:eraser, edge, [(0, -199), (0, -200), (290, -200)]) == :erase([0])
+}
+
+test "a leap that only grazes the pad's corner takes what's there" {
+  expect use(:eraser, [line([(300, 200)])], [(926, -61), (158, 258)]) == :erase([0])
+}
