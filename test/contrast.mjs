@@ -83,3 +83,47 @@ inEachScheme("each ink shows its color, each nib its dot, and each lane its knob
     assert.ok(knob.every((x) => Math.abs(x - middle(notches[i])[0]) < 9), `${lane.name} is in place`)
   }
 })
+
+// Each place in a box, or in the box that's this many pixels further in.
+const inside = (box, margin) =>
+  steps(box.y + margin, box.bottom - margin)
+    .flatMap((y) => steps(box.x + margin, box.right - margin).map((x) => [x, y]))
+
+// An ink only has its color to show, and a switch that's off is rightly empty.
+const controls = ":is(button, input, select, small):not(:disabled, .ink, [role=switch], .pad *)"
+
+inEachScheme("every control shows something, and a change when it's chosen or slid", async (tab) => {
+  const [at, unseen] = [await look(tab), []]
+  for (const box of await boxes(tab, `main ${controls}`)) {
+    // This leaves out a button's border, even a round one's.
+    const colors = inside(box, Math.min(6, box.height / 5))
+      .map((place) => at(...place))
+      .sort((a, b) => brightness(a) - brightness(b))
+
+    if (!standsOut(colors[0], colors.at(-1))) unseen.push(box.name)
+  }
+
+  // Every other one is changed at a time, so that a neighbor's ring isn't taken for its own.
+  const choices = "main :is([aria-pressed], [type=range], [role=switch]):not(.pad *)"
+  const all = await boxes(tab, choices)
+  for (const parity of [0, 1]) {
+    const pictures = []
+    for (const isOn of [true, false]) {
+      await tab.run(`document.querySelectorAll("${choices}").forEach((it, i) => {
+        const isOn = ${isOn} && i % 2 === ${parity}
+        if (it.type === "range") it.value = isOn ? it.max : it.min
+        else if (it.type === "checkbox") it.checked = isOn
+        else it.ariaPressed = isOn
+      })`)
+
+      pictures.push(await look(tab))
+    }
+
+    for (const box of all.filter((_, i) => i % 2 === parity)) {
+      const changed = inside(box, -4).filter((place) => standsOut(...pictures.map((it) => it(...place))))
+      if (changed.length < 80 * sharpness ** 2) unseen.push(`a change of ${box.name}`)
+    }
+  }
+
+  assert.deepEqual(unseen, [])
+})
