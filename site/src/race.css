@@ -103,6 +103,21 @@ header { flex-wrap: wrap; }
   overflow-wrap: anywhere;
 }
 
+/* High contrast takes away backgrounds, which are all that a track or a knob has. */
+@media (forced-colors: active) {
+  .lane { --brass: Highlight; }
+  .track .drift, .notches .chosen, .portrait { forced-color-adjust: none; }
+  .track .drift { background-image: linear-gradient(CanvasText 0 0); outline-color: CanvasText; }
+  .notches .chosen { color: HighlightText; }
+  .runner small { color: inherit; }
+  .lanes > :global(li > button) { color: ButtonText; }
+
+  .lanes > :global(li > [aria-pressed="true"]) {
+    background-color: Highlight;
+    color: HighlightText;
+  }
+}
+
 @media (max-width: 34rem) {
   .lanes { gap: 0.5rem; }
   .runner { flex: 1; }

@@ -40,6 +40,22 @@
 .ink[aria-pressed="true"] { box-shadow: 0 0 0 2px #221816, 0 0 0 4px var(--brass); }
 .nib span { aspect-ratio: 1; border-radius: 50%; background: currentColor; }
 
+/* High contrast takes away backgrounds and shadows, which are all that an ink or a nib has. */
+@media (forced-colors: active) {
+  .ink, .nib { forced-color-adjust: none; color: ButtonText; border-color: ButtonText; }
+  .ink:focus-visible, .nib:focus-visible { outline: 2px dashed CanvasText; outline-offset: 6px; }
+  .nib, .nib:hover { background: ButtonFace; }
+
+  .tool[aria-pressed="true"], .nib[aria-pressed="true"] {
+    background: Highlight;
+    color: HighlightText;
+  }
+
+  .ink[aria-pressed="true"], .nib[aria-pressed="true"] {
+    box-shadow: 0 0 0 2px Canvas, 0 0 0 5px Highlight;
+  }
+}
+
 @media (max-width: 34rem) {
   .tools { grid-auto-flow: column; }
   .paints, .paints > div { gap: 0.2rem; }
