@@ -1,5 +1,8 @@
 # Reviews
 
+The bugs in the two reviews of 2027-01-08 have been fixed, as have the scrolling and the high
+contrast. The owner settled their other questions, which README.md gives as limits.
+
 ## 2027-01-08, of 7f248d7
 
 I drove the built page in headless Chromium with no GPU, by mouse, keyboard and emulated touch.
