@@ -16,9 +16,11 @@ function inEachScheme(name, check) {
         const tab = await browser.start()
         await tab.click("[aria-label='Next flash']")
         await tab.mouseAt("mouseMoved", { x: 1, y: 1 })
-        const features = [["forced-colors", "active"], ["prefers-color-scheme", scheme]]
-          .concat([["prefers-reduced-motion", "reduce"]])
-          .map(([name, value]) => ({ name, value }))
+        const features = [
+          { name: "forced-colors", value: "active" },
+          { name: "prefers-color-scheme", value: scheme },
+          { name: "prefers-reduced-motion", value: "reduce" },
+        ]
 
         await tab.command("Emulation.setEmulatedMedia", { features })
         const screen = { width: 1280, height: 900, deviceScaleFactor: sharpness, mobile: false }
@@ -66,7 +68,8 @@ inEachScheme("each ink shows its color, each nib its dot, and each lane its knob
     steps(box.y - 4, box.y - 1).some((y) => standsOut(at(middle(box)[0], y), page))
 
   const nibs = await boxes(tab, ".nib")
-  assert.deepEqual([...wells, ...nibs].filter(isRinged).map((it) => it.name), ["Scarlet", "Medium nib"])
+  const ringed = [...wells, ...nibs].filter(isRinged)
+  assert.deepEqual(ringed.map((it) => it.name), ["Scarlet", "Medium nib"])
   for (const [i, box] of nibs.entries()) {
     const [x, y] = middle(box)
     const dot = steps(x - 10, x + 10).filter((across) => standsOut(at(across, y), at(x - 10.5, y)))
@@ -80,7 +83,7 @@ inEachScheme("each ink shows its color, each nib its dot, and each lane its knob
     const [track, knob] = [0, 5].map((up) => shown(middle(lane)[1] - up))
     assert.ok(track.length / sharpness > lane.width - 4, `${lane.name} has a track`)
     assert.ok(knob.length / sharpness > 8, `${lane.name} has a knob`)
-    assert.ok(knob.every((x) => Math.abs(x - middle(notches[i])[0]) < 9), `${lane.name} is in place`)
+    assert.ok(knob.every((x) => Math.abs(x - middle(notches[i])[0]) < 9), lane.name)
   }
 })
 
@@ -92,7 +95,7 @@ const inside = (box, margin) =>
 // An ink only has its color to show, and a switch that's off is rightly empty.
 const controls = ":is(button, input, select, small):not(:disabled, .ink, [role=switch], .pad *)"
 
-inEachScheme("every control shows something, and a change when it's chosen or slid", async (tab) => {
+inEachScheme("every control shows, and changes when it's chosen or slid", async (tab) => {
   const [at, unseen] = [await look(tab), []]
   for (const box of await boxes(tab, `main ${controls}`)) {
     // This leaves out a button's border, even a round one's.
@@ -120,7 +123,9 @@ inEachScheme("every control shows something, and a change when it's chosen or sl
     }
 
     for (const box of all.filter((_, i) => i % 2 === parity)) {
-      const changed = inside(box, -4).filter((place) => standsOut(...pictures.map((it) => it(...place))))
+      const changed = inside(box, -4)
+        .filter((place) => standsOut(pictures[0](...place), pictures[1](...place)))
+
       if (changed.length < 80 * sharpness ** 2) unseen.push(`a change of ${box.name}`)
     }
   }

@@ -33,5 +33,6 @@ function guess(way, left, up, corner) {
   if (way < 3) return way === 0 ? 0 : way === 1 ? left : up
   if (way === 3) return (left + up) >> 1
   const miss = (it) => Math.abs(left + up - corner - it)
-  return miss(left) <= Math.min(miss(up), miss(corner)) ? left : miss(up) <= miss(corner) ? up : corner
+  if (miss(left) <= Math.min(miss(up), miss(corner))) return left
+  return miss(up) <= miss(corner) ? up : corner
 }
