@@ -42,6 +42,15 @@ async function padToWindow(tab) {
   })
 }
 
+// Gives a function from an angle round the outer ring, in radians, to its place in the window.
+async function ringToWindow(tab) {
+  const box = await tab.box(".glass")
+  return (angle) => ({
+    x: box.x + box.width * (0.5 + 0.37 * Math.sin(angle)),
+    y: box.y + box.height * (0.5 - 0.37 * Math.cos(angle)),
+  })
+}
+
 // Draws circles of radius 55 at y = -120, with 10 ms between moves and 250 ms between circles.
 async function drawCircles(tab, centers) {
   const [toWindow, sent] = [await padToWindow(tab), []]
@@ -105,6 +114,46 @@ test("a line ends where it's let go, even in a browser that doesn't list the mov
     assert.deepEqual(strokes(await savedDisc(tab)).at(-1).points, path)
   }))
 
+test("a drag in the mirror ends at its last move, wherever it's let go", () =>
+  withBrowser(async (browser) => {
+    const tab = await browser.start()
+    const path = [0, 22, 44].map((degrees) => (degrees * Math.PI) / 180).map(await ringToWindow(tab))
+    for (const [i, type] of ["mousePressed", "mouseMoved", "mouseReleased"].entries()) {
+      await tab.mouseAt(type, path[i])
+    }
+
+    assert.equal((await savedDisc(tab)).rings[0].drift, 28 + 22)
+  }))
+
+test("only the main button and the first finger make a gesture", () =>
+  withBrowser(async (browser) => {
+    const tab = await browser.start()
+    const [before, toWindow] = [strokes(await savedDisc(tab)), await padToWindow(tab)]
+    const onPad = [0, 60, 120].map((y) => toWindow({ x: 220, y }))
+    const roundRing = [0, 0.4, 0.8].map(await ringToWindow(tab))
+    for (const button of ["middle", "right"]) {
+      for (const path of [onPad, roundRing]) {
+        await tab.mouseAt("mousePressed", path[0], button)
+        for (const at of path.slice(1)) await tab.mouseAt("mouseMoved", at, button)
+        await tab.mouseAt("mouseReleased", path.at(-1), button)
+      }
+    }
+
+    await tab.run(drawn)
+    assert.ok(await tab.run("document.querySelector('[aria-label=Undo]').disabled"))
+
+    const finger = (id, x, y) => ({ id, ...toWindow({ x, y }) })
+    await tab.touch("touchStart", [finger(1, 220, 0)])
+    await tab.touch("touchStart", [finger(1, 220, 0), finger(2, -220, -150)])
+    await tab.touch("touchMove", [finger(1, 220, 0), finger(2, -100, -150)])
+    await tab.touch("touchEnd", [finger(2, -100, -150)])
+    await tab.touch("touchMove", [finger(1, 220, 120)])
+    await tab.touch("touchEnd", [])
+    await tab.run(drawn)
+    const added = line("scarlet", 14, [{ x: 220, y: 0 }, { x: 220, y: 120 }])
+    assert.deepEqual(strokes(await savedDisc(tab)), [...before, added])
+  }))
+
 // The same numbers from 0 to 1 on every run.
 function dice(seed) {
   return () => (seed = (seed * 48271 + 11) % 2147483647) / 2147483647
@@ -113,15 +162,12 @@ function dice(seed) {
 // Presses at the path's first place and lets go at its last. If the page is stalled, it only hears
 // of all that afterward.
 async function trace(tab, pointer, path, isStalled) {
-  const finger = (type, touchPoints) =>
-    tab.command("Input.dispatchTouchEvent", { type, touchPoints })
-
   const [press, move, release] = {
     mouse: ["mousePressed", "mouseMoved", "mouseReleased"].map((it) => (at) => tab.mouseAt(it, at)),
     finger: [
-      (at) => finger("touchStart", [at]),
-      (at) => finger("touchMove", [at]),
-      () => finger("touchEnd", []),
+      (at) => tab.touch("touchStart", [at]),
+      (at) => tab.touch("touchMove", [at]),
+      () => tab.touch("touchEnd", []),
     ],
   }[pointer]
 
@@ -150,12 +196,10 @@ async function scribble(tab, roll) {
 
 // It goes more than halfway round the outer ring, in either direction.
 async function roundTheMirror(tab, roll) {
-  const [box, way] = [await tab.box(".glass"), roll() < 0.5 ? -1 : 1]
+  const way = roll() < 0.5 ? -1 : 1
   let turn = 7 * roll()
-  return Array.from({ length: 16 }, () => (turn += way * (0.3 + 0.1 * roll()))).map((angle) => ({
-    x: box.x + box.width * (0.5 + 0.37 * Math.sin(angle)),
-    y: box.y + box.height * (0.5 - 0.37 * Math.cos(angle)),
-  }))
+  const angles = Array.from({ length: 16 }, () => (turn += way * (0.3 + 0.1 * roll())))
+  return angles.map(await ringToWindow(tab))
 }
 
 for (const [seed, pointer] of ["mouse", "finger"].entries()) {

@@ -17,6 +17,19 @@ test "a dragged ring changes as it goes, and the whole drag is one step" {
   expect copies(tab) == ["13", "11", "12"] and tab.is_disabled("Undo")
 }
 
+test "Escape gives up a drag, and the rest of the hand's movement does nothing" {
+  tab = open_still()
+  point_on_mirror(tab, 66.0, 0.0)
+  tab.pointer_down()
+  point_on_mirror(tab, 66.0, 44.0)
+  expect copies(tab) == ["15", "11", "12"] and tab.count(css(".scale")) == 1
+  tab.press("escape")
+  expect copies(tab) == ["13", "11", "12"] and tab.count(css(".scale")) == 0
+  point_on_mirror(tab, 66.0, 60.0)
+  tab.pointer_up()
+  expect tab.value("Drift of Horse") == "28" and tab.is_disabled("Undo")
+}
+
 test "a drag can cross the bottom of the disc, and stops at the limit however far it goes" {
   tab = open_still()
   drag(tab, 45.0, [160.0, 200.0, 220.0])

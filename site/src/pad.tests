@@ -1,7 +1,8 @@
 import json
-import test_tabs { css, wait }
+import test_tabs { BrowserTab, css, wait }
 import ./animals/stable
 import ./rules/disc { Animal, Disc, Ring }
+import ./rules/drawing { Stroke }
 import ./rules/sketches { line, pairs }
 import ./looking {
   color_on_disc, color_on_pad, draw, mirror, open_still, pad, pad_pixel, patches, pixel,
@@ -33,6 +34,33 @@ test "a shape is filled in, and a tap leaves a dot" {
   expect color_on_pad(tab, 220, 100) == "scarlet" and color_on_pad(tab, -140, -130) == "peacock"
   tab.click("Undo")
   expect color_on_pad(tab, 220, 100) == "scarlet" and color_on_pad(tab, -140, -130) == "sky"
+}
+
+fn newest_stroke(tab: BrowserTab) -> Stroke {
+  saved_disc(tab).rings[0].animal.drawing.last() else panic("the ring is blank")
+}
+
+test "a line keeps each point that's at least 5 from the last one that it kept" {
+  tab = open_still()
+  draw(tab, [(0, -150), (4, -150), (3, -146), (6, -143), (9, -146)])
+  expect pairs(newest_stroke(tab)) == [(0, -150), (3, -146), (9, -146)]
+}
+
+test "a line that goes off the pad's corner waits there, and follows the edge back" {
+  tab = open_still()
+  draw(tab, [(250, 150), (320, 230), (330, 240), (320, 0), (250, 0)])
+  expect pairs(newest_stroke(tab)) == [(250, 150), (300, 200), (300, 0), (250, 0)]
+}
+
+test "choosing an ink keeps Shape in hand, and choosing a nib picks up the Pen" {
+  tab = open_still()
+  path: List<(Int, Int)> = [(200, 50), (260, 50), (230, 110)]
+  for button in ["Shape", "Gold"] { tab.click(button) }
+  draw(tab, path)
+  expect newest_stroke(tab) == Stroke { ..line(path, ink: :gold, width: 5), is_filled: true }
+  tab.click("Fine nib")
+  draw(tab, path)
+  expect newest_stroke(tab) == line(path, ink: :gold, width: 6)
 }
 
 test "a stroke that leaves the pad stays on its edge, and the disc's slots stay clear" {
@@ -114,8 +142,7 @@ test "Paint and Erase take nothing from above the pad, where the Pen runs along 
   for tool in ["Pen", "Shape"] {
     tab.click(tool)
     draw(tab, over_the_top)
-    expect saved_disc(tab).rings[0].animal.drawing.last().map(pairs)
-      == [(-200, -150), (-200, -200), (200, -200)]
+    expect pairs(newest_stroke(tab)) == [(-200, -150), (-200, -200), (200, -200)]
   }
 }
 

@@ -2,9 +2,11 @@ import json
 import test_tabs { BrowserTab, css }
 import ./animals/stable
 import ./rules/disc { Animal }
+import ./rules/motion { Motion }
 import ./rules/sketches { line }
 import ./looking {
-  color_on_disc, color_on_pad, copies, draw, has_poles, mirror, open_still, paper, patches, slide,
+  color_on_disc, color_on_pad, copies, draw, has_poles, mirror, open_still, paper, patches,
+  saved_disc, slide,
 }
 
 with test_tabs
@@ -44,6 +46,35 @@ test "a new ring is ready to draw on, and the fourth is the last" {
   expect tab.texts(css(".selected strong")) == ["Mint ring"] and tab.is_disabled("Add a ring")
   expect copies(tab) == ["13", "11", "12", "14"]
   expect color_on_disc(tab, mirror, 22.0, 0.0) == "mint" and color_on_pad(tab, 0, 0) == "mint"
+}
+
+test "a new ring takes the free color, and is blank but already in the race" {
+  tab = open_still()
+  for button in ["Remove Horse", "Add a ring"] { tab.click(button) }
+  expect tab.texts(css(".lane strong")) == ["Ostrich", "Tortoise", "Sky ring"]
+  motion = Motion { bob: 40, lean: 30, stretch: 0, stride: 70 }
+  expect saved_disc(tab).rings[2] == Ring {
+    tint: :sky,
+    animal: Animal { name: "", drawing: [], motion },
+    drift: 50,
+    has_pole: false,
+    has_border: false,
+  }
+
+  expect tab.texts(css(".count"))[2] == "14 copies"
+  expect tab.texts(css(".pace"))[2] == "races ahead 51° a turn"
+  expect tab.is_visible("Sky ring laps Ostrich every 4.3 turns of the disc.")
+}
+
+test "a Hare in the Tortoise's place can be set to lead the race, and prints on one sheet" {
+  tab = open_still()
+  for button in ["Edit Tortoise", "Swap for Hare"] { tab.click(button) }
+  slide(tab, "Drift of Hare", 72)
+  expect tab.texts(css(".count")) == ["13 copies", "11 copies", "15 copies"]
+  expect tab.texts(css(".pace"))[2] == "races ahead 72° a turn"
+  expect tab.is_visible("Hare laps Ostrich every 3.4 turns of the disc.")
+  tab.click("Print the disc")
+  expect tab.is_visible("1 sheet of A4 or Letter")
 }
 
 test "removing the selected ring selects another, and the last one stays" {

@@ -101,8 +101,11 @@ async function openTab(send, url) {
     run(`document.querySelector("${selector}").getBoundingClientRect().toJSON()`)
 
   // The place is in the window's pixels. This is answered once the page has taken the event.
-  const mouseAt = (type, at) =>
-    command("Input.dispatchMouseEvent", { type, ...at, button: "left", clickCount: 1 })
+  const mouseAt = (type, at, button = "left") =>
+    command("Input.dispatchMouseEvent", { type, ...at, button, clickCount: 1 })
+
+  // A "touchEnd" lifts the fingers that it lists, or all of them if it lists none.
+  const touch = (type, touchPoints) => command("Input.dispatchTouchEvent", { type, touchPoints })
 
   // The place is given as shares of the element's width and height.
   async function mouse(type, selector, across, down) {
@@ -129,5 +132,5 @@ async function openTab(send, url) {
   await send("Performance.enable", { timeDomain: "threadTicks" }, sessionId)
   await send("Page.navigate", { url }, sessionId)
   await expect("document.querySelector('.lane') !== null", true)
-  return { command, run, expect, box, mouseAt, mouse, click, workTime, print }
+  return { command, run, expect, box, mouseAt, touch, mouse, click, workTime, print }
 }
