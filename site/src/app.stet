@@ -10,7 +10,7 @@ import ./race { Race }
 import ./replacing { ReplaceDialog }
 import ./sizing { Sizing }
 import ./spin { SpinControls }
-import ./studio
+import ./state/studio
 import ./toolbar { Toolbar }
 import ./wipes
 

@@ -1,6 +1,6 @@
 // The keyboard's way to use a tool on the pad. It only shows while it has the focus.
 import ./rules/drawing { Point, pad_height, pad_width }
-import ./studio
+import ./state/gesture
 
 // This is close enough to come near any thin line or dot.
 const short_step = 10
@@ -14,13 +14,13 @@ table direction(key: Str) -> (Int, Int)? {
   else         => none
 }
 
+// The view that hears `on.press` begins the gesture, as it does a pointer's.
 pub view Cursor(on.press: Point, on.drag: Point) {
   var at = Point { x: 0, y: 0 }
+  live is_lowered = gesture.holder == :keys
 
   fn toggle() {
-    if studio.is_held_by_keys { return studio.release_keys() }
-    studio.begin_with_keys()
-    on.press(@at)
+    if @is_lowered { gesture.end_if_held(:keys) } else { on.press(@at) }
   }
 
   fn move(event: KeyEvent) {
@@ -33,19 +33,19 @@ pub view Cursor(on.press: Point, on.drag: Point) {
       y: (@at.y + step * down).clamp(-pad_height / 2, pad_height / 2),
     }
 
-    if studio.is_held_by_keys { on.drag(@at) }
+    if @is_lowered { on.drag(@at) }
   }
 
   <button
     class="plain"
     aria-label="Draw with the keyboard"
     aria-describedby="cursor-keys"
-    aria-pressed={studio.is_held_by_keys}
+    aria-pressed={@is_lowered}
     style.left="{50.0 + 100.0 * F64(@at.x) / F64(pad_width)}%"
     style.top="{50.0 + 100.0 * F64(@at.y) / F64(pad_height)}%"
     on.click={toggle()}
     on.keydown={move(event)}
-    on.blur={studio.release_keys()}
+    on.blur={gesture.end_if_held(:keys)}
   ></button>
   <small id="cursor-keys">"Arrows move, further with Shift. Space lowers or lifts the tool."</small>
 }

@@ -2,7 +2,7 @@
 import ./rules/drift { max_drift, notches }
 import ./rules/layout { disc_radius }
 import ./rules/push { Push }
-import ./studio
+import ./state/studio
 
 // The scale has units of its own, so that its numbers look the same on a disc of any size.
 const half = 90

@@ -5,25 +5,27 @@ import ./portrait { Portrait }
 import ./rules/commentary
 import ./rules/motion { Movement }
 import ./slider { Slider }
-import ./studio
+import ./state/gesture
+import ./state/selection
+import ./state/studio
 import ./toolbox { Paints, Tools }
 
 pub view Easel() {
-  live fit_note = commentary.fit_note(studio.pictured, studio.selected_index)
+  live fit_note = commentary.fit_note(studio.pictured, selection.index)
 
   <section class="panel" aria-label="One slice">
     <header>
       <h2>"One slice"</h2>
       <small class="fit muted">{@fit_note}</small>
       <input
-        key={studio.selected.tint}
+        key={selection.ring.tint}
         class="name"
         aria-label="Name"
         placeholder="Name it"
         maxlength="24"
-        value={studio.selected.animal.name}
-        on.input={studio.try_out(:ring(studio.selected.tint, :name(value)))}
-        on.change={studio.settle()}
+        value={selection.ring.animal.name}
+        on.input={gesture.show_control(:ring(selection.ring.tint, :name(value)))}
+        on.change={gesture.end_if_held(:control)}
       />
     </header>
     <div class="desk">
@@ -49,9 +51,9 @@ view Movements() {
           min="0"
           max="100"
           step="5"
-          amount={studio.selected.animal.motion.amount(movement)}
-          on.slide={studio.try_out(:ring(studio.selected.tint, :movement(movement, value)))}
-          on.settle={studio.settle()}
+          amount={selection.ring.animal.motion.amount(movement)}
+          on.slide={gesture.show_control(:ring(selection.ring.tint, :movement(movement, value)))}
+          on.settle={gesture.end_if_held(:control)}
         />
       </label>
     }
@@ -60,8 +62,8 @@ view Movements() {
       <input
         type="checkbox"
         role="switch"
-        checked={studio.selected.has_pole}
-        on.change={studio.change_selected(:pole(checked))}
+        checked={selection.ring.has_pole}
+        on.change={selection.apply(:pole(checked))}
       />
     </label>
     <label>
@@ -69,8 +71,8 @@ view Movements() {
       <input
         type="checkbox"
         role="switch"
-        checked={studio.selected.has_border}
-        on.change={studio.change_selected(:border(checked))}
+        checked={selection.ring.has_border}
+        on.change={selection.apply(:border(checked))}
       />
     </label>
   </div>
@@ -83,7 +85,7 @@ view Stable() {
         class="plain"
         aria-label="Swap for {animal.name}"
         data-tip={animal.name}
-        on.click={studio.change_selected(:animal(animal))}
+        on.click={selection.apply(:animal(animal))}
       >
         <Portrait drawing={animal.drawing}/>
       </button>

@@ -1,7 +1,8 @@
 // The keyboard's shortcuts.
 import widgets/shortcuts { Command }
 import ./spin
-import ./studio
+import ./state/gesture
+import ./state/studio
 
 type Shortcut = undo | redo | toggle_spin | previous_flash | next_flash | cancel
 
@@ -25,6 +26,6 @@ pub fn press(event: KeyEvent) {
     :toggle_spin => spin.toggle()
     :previous_flash => spin.step(-1)
     :next_flash => spin.step(1)
-    :cancel => studio.cancel()
+    :cancel => gesture.cancel()
   }
 }

@@ -3,52 +3,49 @@ import browser
 import ./dial { Dial }
 import ./picture/canvas
 import ./picture/face { face }
-import ./pointer
+import ./pointer { PointerArea, Press, Share }
 import ./rules/angles { radians }
 import ./rules/disc { Disc }
 import ./rules/exposure { open_angle }
 import ./rules/layout { disc_radius }
 import ./rules/push { Push }
 import ./spin
-import ./studio
+import ./state/gesture
+import ./state/selection
+import ./state/studio
 import ./wipes
 
 pub view Mirror() {
   var push: Push? = none
 
-  fn take_hold(event: PointerEvent) {
-    (x, y) = on_face(pointer.press(event))
+  // A press on the rim or the hub starts nothing.
+  fn take_hold(press: Press) {
+    (x, y) = on_face(press.at)
     found = Push.begin(studio.disc, x, y) else return
-    if not studio.begin(:mirror, event) { return }
-    studio.select(found.tint)
+    gesture.begin(press.holder)
+    selection.select(found.tint)
     @push = found
   }
 
-  fn drag(event: PointerEvent) {
-    if not studio.is_held(:mirror, event) { return }
+  fn drag(path: [Share]) {
     var moved = @push else return
-    for (x, y) in pointer.path(event).map(on_face) { moved.follow(x, y) }
-    studio.sketch(:ring(moved.tint, :drift(moved.drift())))
+    for (x, y) in path.map(on_face) { moved.follow(x, y) }
+    gesture.show(:ring(moved.tint, :drift(moved.drift())))
     @push = moved
   }
 
+  // Unlike the pad, this doesn't follow the release, so the ring keeps the drift that was shown.
   <div class="mirror">
-    <div
-      class="disc"
-      on.pointerdown={take_hold(event)}
-      on.pointermove={drag(event)}
-      on.pointerup={studio.release(:mirror, event)}
-      on.pointercancel={if studio.is_held(:mirror, event) { studio.cancel() }}
-    >
+    <PointerArea class="disc" surface={:mirror} on.press={take_hold(value)} on.move={drag(value)}>
       <Flashes/>
-      if studio.held_surface == :mirror and @push is some(push) { <Dial push={push}/> }
-    </div>
+      if gesture.surface == :mirror and @push is some(push) { <Dial push={push}/> }
+    </PointerArea>
   </div>
 }
 
-fn on_face(share: (F64, F64)) -> (F64, F64) {
+fn on_face(at: Share) -> (F64, F64) {
   diameter = F64(2 * disc_radius(studio.disc.size))
-  (share.0 * diameter, share.1 * diameter)
+  (at.across * diameter, at.down * diameter)
 }
 
 fn is_detailed(disc: Disc) -> Bool {
@@ -72,7 +69,7 @@ view Flashes() {
 
     // Blurring, or copying a detailed drawing, at every move would make the pen stutter, so those
     // wait for a pause.
-    if studio.held_surface == :pad and (spin.is_blurred or is_detailed(studio.pictured)) {
+    if gesture.surface == :pad and (spin.is_blurred or is_detailed(studio.pictured)) {
       await sleep(200ms)
     }
 

@@ -1,13 +1,7 @@
 .pad { position: relative; user-select: none; }
 
-canvas {
-  display: block;
-  width: 100%;
-  aspect-ratio: 3 / 2;
-  border-radius: var(--radius);
-  cursor: crosshair;
-  touch-action: none;
-}
+.slice { border-radius: var(--radius); cursor: crosshair; touch-action: none; }
+canvas { display: block; width: 100%; aspect-ratio: 3 / 2; border-radius: inherit; }
 
 p {
   position: absolute;

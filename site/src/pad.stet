@@ -3,21 +3,23 @@ import browser
 import ./cursor { Cursor }
 import ./picture/canvas
 import ./picture/pad { paint_pad }
-import ./pointer
+import ./pointer { PointerArea, Share }
 import ./rules/curves { Place }
 import ./rules/drawing { pad_height, pad_width }
 import ./rules/engraving { ring_slice }
-import ./rules/tools { Gesture }
-import ./studio
+import ./rules/tools { ToolUse }
+import ./state/gesture { Holder }
+import ./state/selection
+import ./state/studio
 import ./toolbox
 import ./wipes
 
 pub view Pad() {
   var pen: CanvasRenderingContext2D? = none
   var width = 1
-  var gesture: Gesture? = none
-  live ring = studio.pictured.rings[studio.selected_index]
-  live slice = ring_slice(studio.disc, studio.selected_index)
+  var tool_use: ToolUse? = none
+  live ring = studio.pictured.rings[selection.index]
+  live slice = ring_slice(studio.disc, selection.index)
 
   fn watch(element: HTMLCanvasElement) {
     @pen = element.get_context("2d")
@@ -30,38 +32,33 @@ pub view Pad() {
     if @pen is some(pen) { paint_pad(pen, @width, @ring, @slice) }
   }
 
-  fn put_down(at: Place) {
-    @gesture = Gesture(toolbox.tool, toolbox.ink, toolbox.nib, studio.selected.animal.drawing)
+  fn put_down(holder: Holder, at: Place) {
+    gesture.begin(holder)
+    @tool_use = ToolUse(toolbox.tool, toolbox.ink, toolbox.nib, selection.ring.animal.drawing)
     follow([at])
   }
 
   fn follow(path: [Place]) {
-    if edit @gesture is some(gesture) {
-      for at in path { gesture.move_to(at) }
-      studio.sketch(:ring(studio.selected.tint, gesture.change()))
+    if edit @tool_use is some(tool_use) {
+      for at in path { tool_use.move_to(at) }
+      gesture.show(:ring(selection.ring.tint, tool_use.change()))
     }
   }
 
-  fn drag(event: PointerEvent) {
-    if studio.is_held(:pad, event) { follow(pointer.path(event).map(from_center)) }
-  }
-
+  // A line has to end where it's let go, so the tool follows the release as it does a move.
   <div class="pad">
-    <canvas
-      role="img"
-      aria-label="The slice to draw on"
-      on.mount={watch(element)}
-      on.pointerdown={if studio.begin(:pad, event) { put_down(from_center(pointer.press(event))) }}
-      on.pointermove={drag(event)}
-      on.pointerup={
-        drag(event)
-        studio.release(:pad, event)
-      }
-      on.pointercancel={if studio.is_held(:pad, event) { studio.cancel() }}
-    ></canvas>
-    if studio.selected.animal.drawing.is_empty() { <p>"Draw an animal here, facing right."</p> }
-    <Cursor on.press={put_down(value.place())} on.drag={follow([value.place()])}/>
+    <PointerArea
+      class="slice"
+      surface={:pad}
+      on.press={put_down(value.holder, on_pad(value.at))}
+      on.move={follow(value.map(on_pad))}
+      on.lift={follow(value.map(on_pad))}
+    >
+      <canvas role="img" aria-label="The slice to draw on" on.mount={watch(element)}></canvas>
+    </PointerArea>
+    if selection.ring.animal.drawing.is_empty() { <p>"Draw an animal here, facing right."</p> }
+    <Cursor on.press={put_down(:keys, value.place())} on.drag={follow([value.place()])}/>
   </div>
 }
 
-fn from_center(share: (F64, F64)) -> Place { (share.0 * F64(pad_width), share.1 * F64(pad_height)) }
+fn on_pad(at: Share) -> Place { (at.across * F64(pad_width), at.down * F64(pad_height)) }

@@ -6,7 +6,7 @@ import ./picture/paper { paint_piece }
 import ./picture/svg { svg_file }
 import ./rules/layout { millimeter }
 import ./rules/pieces { Piece, pieces, sheet_count }
-import ./studio
+import ./state/studio
 import ./wipes
 
 // Paper gets 300 dots to the inch. A screen gets fewer, since it would shrink that many raggedly.

@@ -6,17 +6,19 @@ import ./rules/commentary
 import ./rules/disc { Ring, Tint }
 import ./rules/drift { max_drift, max_slots, min_slots, notches }
 import ./slider { Slider }
-import ./studio
+import ./state/gesture
+import ./state/selection
+import ./state/studio
 
 fn add_ring() {
   ring = studio.disc.blank_ring() else return
   studio.apply(:add(ring))
-  studio.select(ring.tint)
+  selection.select(ring.tint)
 }
 
 fn move_ring(tint: Tint, to: Int) {
   studio.apply(:move(tint, to))
-  studio.select(tint)
+  selection.select(tint)
 }
 
 pub view Race() {
@@ -50,14 +52,14 @@ pub view Race() {
 
 view Lane(ring: Ring) {
   live name = commentary.name(ring)
-  live is_selected = studio.selected.tint == ring.tint
+  live is_selected = selection.ring.tint == ring.tint
 
   <div class="lane" class.selected={@is_selected}>
     <button
       class="plain runner"
       aria-label="Edit {@name}"
       aria-pressed={@is_selected}
-      on.click={studio.select(ring.tint)}
+      on.click={selection.select(ring.tint)}
     >
       <span class="portrait" style.background-color={ring.tint.color}>
         <Portrait drawing={ring.animal.drawing}/>
@@ -76,8 +78,8 @@ view Lane(ring: Ring) {
         min={-max_drift}
         max={max_drift}
         amount={ring.drift}
-        on.slide={studio.try_out(:ring(ring.tint, :drift(value)))}
-        on.settle={studio.settle()}
+        on.slide={gesture.show_control(:ring(ring.tint, :drift(value)))}
+        on.settle={gesture.end_if_held(:control)}
       />
       <Notches chosen={studio.disc.copies(ring)}/>
     </div>

@@ -4,7 +4,7 @@ import widgets/dialog
 import widgets/toasts
 import ./animals/stable
 import ./rules/disc { Disc }
-import ./studio
+import ./state/studio
 
 pub type Replacement = start_over | open(Disc)
 type Answer = save_first | replace | keep

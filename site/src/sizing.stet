@@ -1,7 +1,7 @@
 // The panel in which the disc's size and its slots' width are chosen.
 import ./rules/commentary
 import ./rules/layout { max_size, min_size, size_step, slot_widths }
-import ./studio
+import ./state/studio
 
 pub view Sizing() {
   <section class="panel" aria-label="The disc">

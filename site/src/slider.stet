@@ -1,7 +1,7 @@
 // A slider that a finger can scroll the page from. A browser sets its own as soon as a finger
 // lands, before it knows what the finger will do.
 import browser
-import ./pointer
+import ./pointer { Pixel }
 
 // Browsers tell a scroll from a sideways drag once a finger has gone between these many pixels.
 const least_slop = 8.0
@@ -18,7 +18,7 @@ pub view Slider(amount: Int, on.slide: Int, on.settle, ...input) {
   fn watch(element: HTMLInputElement) {
     element.on_pointerdown(event => @pressed_at = (event.client_x, event.client_y))
     element.on_touchstart(_ => land(), passive: true)
-    element.on_pointermove(event => follow(pointer.places(event)))
+    element.on_pointermove(event => follow(pointer.merged_pixels(event)))
     element.on_pointerup(_ => lift())
     element.on_pointercancel(_ => give_up())
     element.on_touchend(_ => @touch = none, passive: true)
@@ -32,10 +32,10 @@ pub view Slider(amount: Int, on.slide: Int, on.settle, ...input) {
   }
 
   // A busy page isn't told that the browser has begun to scroll, so it has to see that for itself.
-  fn follow(places: [(F64, F64)]) {
+  fn follow(path: [Pixel]) {
     (some(:landed(_)), some(start)) = (@touch, @pressed_at) else return
-    for (x, y) in places {
-      (across, down) = ((x - start.0).abs(), (y - start.1).abs())
+    for at in path {
+      (across, down) = ((at.x - start.0).abs(), (at.y - start.1).abs())
       if down >= across and across.hypot(down) >= least_slop { return give_up() }
       if across > most_slop { return }
     }

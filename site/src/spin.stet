@@ -2,7 +2,7 @@
 import icons { Icon }
 import ./rules/angles { flash_after, full_turn, last_flash }
 import ./slider { Slider }
-import ./studio
+import ./state/studio
 
 type TurnsAMinute = Int where 10 <= it <= 120
 

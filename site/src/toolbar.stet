@@ -5,7 +5,7 @@ import uploads
 import widgets/toasts
 import ./replacing
 import ./rules/disc { Disc }
-import ./studio
+import ./state/studio
 
 action open_file(file: File) {
   queue if running

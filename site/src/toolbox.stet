@@ -2,7 +2,7 @@
 import icons { Icon }
 import ./rules/drawing { Ink }
 import ./rules/tools { Nib, Tool }
-import ./studio
+import ./state/selection
 
 pub var tool = Tool.pen
 pub var nib = Nib.medium
@@ -27,8 +27,8 @@ pub view Tools() {
     </ToolButton>
     <button
       class="plain tool"
-      disabled={studio.selected.animal.drawing.is_empty()}
-      on.click={studio.change_selected(:clear)}
+      disabled={selection.ring.animal.drawing.is_empty()}
+      on.click={selection.apply(:clear)}
     >
       <Icon name={icons.trash_2}/>
       "Clear"

@@ -20,7 +20,7 @@ const least_step = 5.0
 // One use of a tool, from the press to the release. `picked` has positions in the drawing as it was
 // at the press, so a stroke that the eraser uncovers is safe until the next one. `pointer` is where
 // it was last reported, which may be off the pad.
-pub type Gesture {
+pub type ToolUse {
   tool: Tool,
   ink: Ink,
   nib: Nib,
@@ -30,8 +30,8 @@ pub type Gesture {
   picked: List<Int> = [],
 }
 
-pub fn Gesture.new(tool: Tool, ink: Ink, nib: Nib, drawing: [Stroke]) -> Gesture {
-  Gesture { tool, ink, nib, drawing }
+pub fn ToolUse.new(tool: Tool, ink: Ink, nib: Nib, drawing: [Stroke]) -> ToolUse {
+  ToolUse { tool, ink, nib, drawing }
 }
 
 // A stroke that leaves the pad runs along its edge, so that nothing is drawn where it can't be
@@ -43,7 +43,7 @@ fn nearest_on_pad(at: Place) -> Point {
 
 fn is_on_pad(at: Place) -> Bool { Point.nearest(at.0, at.1) == nearest_on_pad(at) }
 
-pub fn Gesture.move_to(edit self, to: Place) {
+pub fn ToolUse.move_to(edit self, to: Place) {
   from = replace(edit @pointer, to) else to
   (point, is_sweep) = (nearest_on_pad(to), @tool is :paint | :eraser)
   if is_sweep and not (is_on_pad(from) and is_on_pad(to)) {
@@ -59,7 +59,7 @@ pub fn Gesture.move_to(edit self, to: Place) {
 }
 
 // A fast pointer is only reported here and there, so this fills in its path.
-fn Gesture.pick_along(edit self, from: Place, to: Place, spacing: F64) {
+fn ToolUse.pick_along(edit self, from: Place, to: Place, spacing: F64) {
   steps = ((to.0 - from.0).hypot(to.1 - from.1) / spacing).to_int_clamped() + 1
   for step in 1..=steps {
     at = between(from, to, F64(step) / F64(steps))
@@ -69,7 +69,7 @@ fn Gesture.pick_along(edit self, from: Place, to: Place, spacing: F64) {
   }
 }
 
-pub fn Gesture.change(self) -> RingChange {
+pub fn ToolUse.change(self) -> RingChange {
   match @tool {
     :pen => :add(Stroke { ink: @ink, width: @nib.width, is_filled: false, points: @points })
     :shape => :add(Stroke { ink: @ink, width: outline_width, is_filled: true, points: @points })

@@ -4,9 +4,9 @@ import ./sketches { line }
 const corners: List<(Int, Int)> = [(-100, -100), (100, -100), (100, 100), (-100, 100)]
 
 fn use(tool: Tool, drawing: [Stroke], path: [(Int, Int)]) -> RingChange {
-  var gesture = Gesture(tool, :gold, :fine, drawing)
-  for (x, y) in path { gesture.move_to((F64(x), F64(y))) }
-  gesture.change()
+  var tool_use = ToolUse(tool, :gold, :fine, drawing)
+  for (x, y) in path { tool_use.move_to((F64(x), F64(y))) }
+  tool_use.change()
 }
 
 test "a pen leaves out the hand's trembling" {

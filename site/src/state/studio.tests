@@ -1,6 +1,6 @@
 import test_tabs { BrowserTab, open_blank_tab, wait }
-import ./animals/stable
-import ./looking {
+import ../animals/stable
+import ../looking {
   color_on_pad, copies, drag, draw, open_still, pieces, point_on_pad, saved_disc, slide,
 }
 
