@@ -34,15 +34,21 @@ pub view Pad() {
 
   fn put_down(holder: Holder, at: Place) {
     gesture.begin(holder)
-    @tool_use = ToolUse(toolbox.tool, toolbox.ink, toolbox.nib, selection.ring.animal.drawing)
-    follow([at])
+    drawing = selection.ring.animal.drawing
+    @tool_use = ToolUse.begin(toolbox.tool, toolbox.ink, toolbox.nib, drawing, at)
+    show()
   }
 
   fn follow(path: [Place]) {
     if edit @tool_use is some(tool_use) {
       for at in path { tool_use.move_to(at) }
-      gesture.show(:ring(selection.ring.tint, tool_use.change()))
     }
+
+    show()
+  }
+
+  fn show() {
+    if @tool_use is some(tool_use) { gesture.show(:ring(selection.ring.tint, tool_use.change())) }
   }
 
   // A line has to end where it's let go, so the tool follows the release as it does a move.

@@ -4,8 +4,9 @@ import ./sketches { line }
 const corners: List<(Int, Int)> = [(-100, -100), (100, -100), (100, 100), (-100, 100)]
 
 fn use(tool: Tool, drawing: [Stroke], path: [(Int, Int)]) -> RingChange {
-  var tool_use = ToolUse(tool, :gold, :fine, drawing)
-  for (x, y) in path { tool_use.move_to((F64(x), F64(y))) }
+  places = path.map(((x, y)) => (F64(x), F64(y)))
+  var tool_use = ToolUse.begin(tool, :gold, :fine, drawing, places[0])
+  for at in places[1..] { tool_use.move_to(at) }
   tool_use.change()
 }
 
