@@ -2,7 +2,7 @@
 // The file is read by the tests' own ruler, which says what the two canvases should have.
 import test_tabs { BrowserTab, css, wait }
 import ./animals/stable
-import ./looking { has_color, mirror, open_sharp, paper }
+import ./looking { download_svg, has_color, mirror, open_sharp, paper }
 import ./picture/ruler { Place, read_svg, sample }
 import ./rules/disc { Animal, Change, Disc, Ring, Tint }
 
@@ -14,10 +14,7 @@ data Probe { at: Place, color: Text }
 // Downloads the file, and picks up to eight places of each color. They're all just clear of an
 // edge, where a small shift or a wrong pen shows.
 fn probe_download(tab: BrowserTab) -> List<Probe> {
-  tab.click("Print the disc")
-  tab.click("Download SVG")
-  tab.click("Close")
-  pieces = read_svg(tab.downloads()[0].text())
+  pieces = read_svg(download_svg(tab).text())
   var probes = List<Probe>()
   for i in 0..12_000 {
     // These steps scatter the places evenly, and in no order.

@@ -2,10 +2,12 @@
 import math { pi }
 import test_tabs { BrowserTab, TestColor, wait }
 import ./animals/stable
-import ./looking { color_on_pad, draw, has_poles, mirror, open_sharp, open_still, paper, pixel }
+import ./looking {
+  color_on_pad, download_svg, draw, has_poles, mirror, open_sharp, open_still, paper, pixel,
+}
 import ./picture/ruler { Piece, Place, read_svg, sample }
 import ./picture/svg { svg_file }
-import ./rules/disc { Change, Disc }
+import ./rules/disc { Change }
 import ./rules/layout { DiscSize, SlotWidth }
 import ./rules/sketches { still_with_border, upright }
 
@@ -175,9 +177,8 @@ test "the pad, the paper and the SVG are never blurred" {
   draw(tab, [(220, 100)])
   expect color_on_pad(tab, 220, 100) == "scarlet"
   tab.click("Undo")
+  expect download_svg(tab).text() == svg_file(stable.first_disc())
   tab.click("Print the disc")
-  tab.click("Download SVG")
-  expect tab.downloads()[0].text() == svg_file(stable.first_disc())
   expect has_poles(tab, paper, 13) and not has_poles(tab, mirror, 13)
   tab.set_printing(true)
   expect has_poles(tab, paper, 13)

@@ -3,8 +3,8 @@ import json
 import test_tabs { BrowserTab, css, wait }
 import ./animals/stable
 import ./looking {
-  color_on_disc, color_on_pad, copies, draw, has_color, has_poles, mirror, open_sharp, open_still,
-  paper, patches, pieces, saved_disc, slide,
+  color_on_disc, color_on_pad, copies, download_svg, draw, has_color, has_poles, mirror, open_file,
+  open_sharp, open_still, paper, patches, pieces, saved_disc, slide,
 }
 import ./picture/ruler { Place }
 import ./picture/svg { svg_file }
@@ -51,10 +51,7 @@ test "all 13 dashes have their border, in the mirror, on paper and in the file" 
   set_time_limit(120s)
   tab = open_bordered_dash()
   expect saved_disc(tab) == still_with_border(:sky, [dash()])
-  tab.click("Print the disc")
-  tab.click("Download SVG")
-  tab.click("Close")
-  expect tab.downloads()[1].text() == svg_file(still_with_border(:sky, [dash()]))
+  expect download_svg(tab).text() == svg_file(still_with_border(:sky, [dash()]))
   for target in [mirror, paper] {
     tab.set_printing(target == paper)
     width = tab.bounding_box(target).width
@@ -96,10 +93,9 @@ test "a flip is one step, and is kept by the browser and in a file" {
   expect top_dash(tab) == ["scarlet", "soot"] and tab.is_checked("Border")
 
   tab.click("Save to a file")
-  tab.add_file("mine.json", "application/json", tab.downloads()[0].body)
   tab.click("Start over")
   expect not tab.is_checked("Border")
-  tab.type("Open a saved disc", "mine.json")
+  open_file(tab, tab.downloads()[0].body)
   expect top_dash(tab) == ["scarlet", "soot"] and tab.is_checked("Border")
 }
 
@@ -150,13 +146,8 @@ test "a file from before there were borders has none, and gives the same SVG" {
   expect not before.contains("border")
   tab = open_still()
   tab.click("Border")
-  tab.add_file("old.json", "application/json", before.bytes)
-  tab.type("Open a saved disc", "old.json")
+  open_file(tab, before)
   tab.click("Replace it")
   expect not tab.is_checked("Border")
-  tab.click("Print the disc")
-  tab.click("Download SVG")
-
-  // picture/svg.tests has this file's hash, from before.
-  expect tab.downloads()[0].text() == svg_file(stable.first_disc())
+  expect download_svg(tab).text() == svg_file(stable.first_disc())
 }

@@ -1,6 +1,6 @@
 // Helps page tests to work the controls and read the canvases.
 import json
-import test_tabs { BrowserTab, TestColor, css, open_blank_tab, role, wait }
+import test_tabs { BrowserTab, TestColor, TestFile, css, open_blank_tab, role, wait }
 import ./picture/ruler { Place }
 import ./rules/disc { Disc, Tint }
 import ./rules/drawing { Ink }
@@ -25,7 +25,7 @@ pub fn open_sharp(disc: Disc) -> BrowserTab {
   tab.set_reduced_motion(true)
   tab.resize(1280, 900, pixel_ratio: 2.0)
   tab.visit("/")
-  tab.store(:unsent, "disc", json.encode(disc))
+  store_disc(tab, disc)
   wait(50ms)
   tab
 }
@@ -140,13 +140,31 @@ pub fn drag(tab: BrowserTab, millimeters: F64, angles: [F64]) {
   tab.pointer_up()
 }
 
+// Puts a disc in the browser's storage, as another tab's change would.
+pub fn store_disc(tab: BrowserTab, disc: Disc, is_heard: Bool = true) {
+  tab.store(:unsent, "disc", json.encode(disc), is_heard: is_heard)
+}
+
+pub fn open_file(tab: BrowserTab, contents: [u8]) {
+  tab.add_file("mine.json", "application/json", contents)
+  tab.type("Open a saved disc", "mine.json")
+}
+
+pub fn download_svg(tab: BrowserTab) -> TestFile {
+  for button in ["Print the disc", "Download SVG", "Close"] { tab.click(button) }
+  newest_download(tab)
+}
+
 // The whole disc, as it's saved to a file.
 pub fn saved_disc(tab: BrowserTab) -> Disc {
   tab.click("Save to a file")
-  last_download(tab)
+  downloaded_disc(tab)
 }
 
-pub fn last_download(tab: BrowserTab) -> Disc {
-  file = tab.downloads().last() else panic("nothing was downloaded")
-  json.try_decode<Disc>(file.text()) else panic("that isn't a disc")
+pub fn downloaded_disc(tab: BrowserTab) -> Disc {
+  json.try_decode<Disc>(newest_download(tab).text()) else panic("that isn't a disc")
+}
+
+fn newest_download(tab: BrowserTab) -> TestFile {
+  tab.downloads().last() else panic("nothing was downloaded")
 }

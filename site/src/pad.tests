@@ -1,4 +1,3 @@
-import json
 import test_tabs { BrowserTab, css, wait }
 import ./animals/stable
 import ./rules/disc { Animal, Disc, Ring }
@@ -6,7 +5,7 @@ import ./rules/drawing { Stroke }
 import ./rules/sketches { line, pairs }
 import ./looking {
   color_on_disc, color_on_pad, draw, mirror, open_still, pad, pad_pixel, patches, pixel,
-  point_on_pad, saved_disc,
+  point_on_pad, saved_disc, store_disc,
 }
 
 with test_tabs
@@ -168,7 +167,7 @@ test "Clear empties the slice, and Undo brings the animal back" {
 test "with a detailed drawing, the pad keeps up and the mirror follows at a pause" {
   detailed = Animal { drawing: [line(List.filled_by(1000, i => (i % 20 - 10, 0)))] }
   tab = open_still()
-  tab.store(:unsent, "disc", json.encode(Disc(12, Ring { tint: :sky, animal: detailed })))
+  store_disc(tab, Disc(12, Ring { tint: :sky, animal: detailed }))
   tab.click("Broad nib")
   point_on_pad(tab, 0, 0)
   tab.pointer_down()

@@ -1,5 +1,7 @@
 import test_tabs { BrowserTab, css, role, wait }
-import ./looking { color_on_disc, has_poles, mirror, open_still, paper, patches, slide }
+import ./looking {
+  color_on_disc, download_svg, has_poles, mirror, open_still, paper, patches, slide,
+}
 
 with test_tabs
 
@@ -80,10 +82,7 @@ test "the open dialog follows a change that's made in another tab" {
 }
 
 test "the SVG file is life size and reversed, and has every copy" {
-  tab = open_still()
-  tab.click("Print the disc")
-  tab.click("Download SVG")
-  file = tab.downloads()[0]
+  file = download_svg(open_still())
   lines = file.text().lines().map(line => Text(line))
   expect file.name == "carousel-disc.svg"
   expect lines[0].contains("width='190mm' height='190mm' viewBox='-95000 -95000 190000 190000'")

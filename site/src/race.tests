@@ -1,4 +1,3 @@
-import json
 import test_tabs { BrowserTab, css }
 import ./animals/stable
 import ./rules/disc { Animal }
@@ -6,7 +5,7 @@ import ./rules/motion { Motion }
 import ./rules/sketches { line }
 import ./looking {
   color_on_disc, color_on_pad, copies, draw, has_poles, mirror, open_still, paper, patches,
-  saved_disc, slide,
+  saved_disc, slide, store_disc,
 }
 
 with test_tabs
@@ -117,7 +116,7 @@ test "a detailed ring's picture changes just when its count of copies does" {
   var detailed = stable.first_disc()
   detailed.apply(:ring(:sky, :animal(Animal { name: "Horse", drawing: shading })))
   tab = open_still()
-  tab.store(:unsent, "disc", json.encode(detailed))
+  store_disc(tab, detailed)
   before = outer_ring_colors(tab)
   expect before.has("soot") and before.has("sky") and has_poles(tab, mirror, 13)
   for drift in 29..=39 {

@@ -1,7 +1,7 @@
 import test_tabs { BrowserTab, css, wait }
 import ./looking {
-  copies, draw, has_poles, last_download, open_still, paper, pieces, point_on_pad, saved_disc,
-  slide,
+  copies, downloaded_disc, draw, has_poles, open_file, open_still, paper, pieces, point_on_pad,
+  saved_disc, slide, store_disc,
 }
 import ./rules/disc { Animal, Ring }
 
@@ -17,15 +17,10 @@ fn open_with_dot() -> BrowserTab {
   tab
 }
 
-fn open_file(tab: BrowserTab, contents: [u8]) {
-  tab.add_file("mine.json", "application/json", contents)
-  tab.type("Open a saved disc", "mine.json")
-}
-
 // Presses Start over, or opens a file of that disc.
 fn ask_for(tab: BrowserTab, wanted: Disc) {
   if wanted == stable.first_disc() { return tab.click("Start over") }
-  open_file(tab, json.encode(wanted).bytes)
+  open_file(tab, json.encode(wanted))
 }
 
 test "Start over asks, and a disc that's saved first can be opened after a reload" {
@@ -37,7 +32,7 @@ test "Start over asks, and a disc that's saved first can be opened after a reloa
   expect not is_asking(tab) and pieces(tab) == 21
   tab.click("Start over")
   tab.click("Save it first")
-  expect last_download(tab).rings[0].animal.drawing.size == 21
+  expect downloaded_disc(tab).rings[0].animal.drawing.size == 21
   expect saved_disc(tab) == stable.first_disc()
   tab.reload()
   open_file(tab, tab.downloads()[0].body)
@@ -131,7 +126,7 @@ test "work that's still in hand is asked about, and is in the file" {
   tab.press_in("Start over", "enter")
   tab.pointer_up()
   tab.click("Save it first")
-  expect last_download(tab).rings[0].animal.drawing.size == 21 and pieces(tab) == 20
+  expect downloaded_disc(tab).rings[0].animal.drawing.size == 21 and pieces(tab) == 20
 }
 
 test "the file has the very disc that's replaced, whatever another tab does meanwhile" {
@@ -139,10 +134,10 @@ test "the file has the very disc that's replaced, whatever another tab does mean
   (tab, wanted) = (open_with_dot(), each(stable.first_disc(), plain_disc))
   theirs = Disc(16, Ring { tint: :rose, animal: stable.animals[2] })
   ask_for(tab, wanted)
-  tab.store(:unsent, "disc", json.encode(theirs), is_heard: each(true, false))
+  store_disc(tab, theirs, is_heard: each(true, false))
   wait(100ms)
   tab.click("Save it first")
-  expect last_download(tab) == theirs and saved_disc(tab) == wanted
+  expect downloaded_disc(tab) == theirs and saved_disc(tab) == wanted
   tab.click("Undo")
   expect saved_disc(tab) == theirs
 }
@@ -151,7 +146,7 @@ test "a change that this tab hasn't heard of is asked about too" {
   set_time_limit(120s)
   (tab, wanted) = (open_still(), each(stable.first_disc(), plain_disc))
   theirs = Disc(16, Ring { tint: :rose, animal: stable.animals[2] })
-  tab.store(:unsent, "disc", json.encode(theirs), is_heard: false)
+  store_disc(tab, theirs, is_heard: false)
   ask_for(tab, wanted)
   tab.click("Keep it")
   expect saved_disc(tab) == theirs
@@ -166,9 +161,9 @@ test "two tabs that both ask lose nothing that either was told to save" {
   ask_for(first, plain_disc)
   second.click("Start over")
   first.click("Save it first")
-  expect last_download(first) == both
+  expect downloaded_disc(first) == both
   second.click("Save it first")
-  expect last_download(second) == plain_disc
+  expect downloaded_disc(second) == plain_disc
   wait(100ms)
   expect saved_disc(first) == stable.first_disc()
 }
@@ -179,7 +174,7 @@ test "work that the browser had no room for is asked about, and is in the file" 
   draw(tab, [(220, 100)])
   tab.click("Start over")
   tab.click("Save it first")
-  expect last_download(tab).rings[0].animal.drawing.size == 21 and pieces(tab) == 20
+  expect downloaded_disc(tab).rings[0].animal.drawing.size == 21 and pieces(tab) == 20
 }
 
 test "the question fits a phone" {

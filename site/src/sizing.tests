@@ -1,7 +1,7 @@
 import test_tabs { BrowserTab, css, wait }
 import ./animals/stable
 import ./looking {
-  color_on_disc, copies, mirror, open_still, pixel, point_on_mirror, saved_disc, slide,
+  color_on_disc, copies, mirror, open_file, open_still, pixel, point_on_mirror, saved_disc,
 }
 
 with test_tabs
@@ -81,11 +81,6 @@ test "a disc of another size isn't the first disc, so Start over asks" {
 }
 
 const old_disc = `{"slots":8,"rings":[{"tint":"sky","animal":{"name":"Dobbin"}}]}`
-
-fn open_file(tab: BrowserTab, contents: Str) {
-  tab.add_file("mine.json", "application/json", contents.bytes)
-  tab.type("Open a saved disc", "mine.json")
-}
 
 test "a file brings its own size and width, and an old one brings 180 and 3" {
   tab = open_still()

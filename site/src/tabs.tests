@@ -1,8 +1,7 @@
 // Another tab may save a change at any moment, even in the middle of a gesture.
-import json
 import test_tabs { BrowserTab, wait }
 import ./animals/stable
-import ./looking { open_still, point_on_mirror, point_on_pad, saved_disc }
+import ./looking { open_still, point_on_mirror, point_on_pad, saved_disc, store_disc }
 import ./rules/disc { Change, Disc }
 
 with test_tabs
@@ -38,7 +37,7 @@ fn changed(take disc: Disc, change: Change) -> Disc {
 }
 
 fn save_elsewhere(tab: BrowserTab, disc: Disc) {
-  tab.store(:unsent, "disc", json.encode(disc))
+  store_disc(tab, disc)
   wait(100ms)
 }
 
@@ -66,7 +65,7 @@ test "Undo and Redo don't erase a change that this tab hasn't heard of" {
   (tab, key) = (open_still(), each("ctrl+z", "ctrl+y"))
   for button in ["Swap for Fox", "Swap for Hare", "Undo"] { tab.click(button) }
   theirs = changed(saved_disc(tab), :remove(:rose))
-  tab.store(:unsent, "disc", json.encode(theirs), is_heard: false)
+  store_disc(tab, theirs, is_heard: false)
   tab.press(key)
   tab.reload()
   expect saved_disc(tab) == theirs

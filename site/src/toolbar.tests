@@ -1,5 +1,5 @@
 import test_tabs
-import ./looking { color_on_pad, copies, draw, open_still, slide }
+import ./looking { color_on_pad, copies, draw, open_file, open_still, slide }
 
 with test_tabs
 
@@ -8,11 +8,10 @@ test "a disc that's saved to a file can be opened, and opened again" {
   slide(tab, "Drift of Horse", 90)
   draw(tab, [(220, 100)])
   tab.click("Save to a file")
-  tab.add_file("mine.json", "application/json", tab.downloads()[0].body)
   for _ in 0..2 {
     tab.click("Start over")
     expect copies(tab) == ["13", "11", "12"] and color_on_pad(tab, 220, 100) == "sky"
-    tab.type("Open a saved disc", "mine.json")
+    open_file(tab, tab.downloads()[0].body)
     expect copies(tab) == ["16", "11", "12"] and color_on_pad(tab, 220, 100) == "scarlet"
   }
 }
@@ -30,8 +29,7 @@ test "starting over can be undone, even after a second press" {
 test "any other file is refused, and the disc stays" {
   tab = open_still()
   text = each("hello", `{"slots":3,"rings":[{"tint":"sky","animal":{}}]}`)
-  tab.add_file("other.json", "application/json", text.bytes)
-  tab.type("Open a saved disc", "other.json")
+  open_file(tab, text)
   expect tab.is_visible("That file isn't a disc that was saved here.") and tab.is_disabled("Undo")
 }
 
@@ -44,8 +42,7 @@ fn file_with_dot(x: Int, width: Int) -> Text {
 test "a file's drawing has to be within the limits that the fitting was proved for" {
   tab = open_still()
   (x, width, is_allowed) = each((1000, 60, true), (1001, 60, false), (1000, 61, false))
-  tab.add_file("dot.json", "application/json", file_with_dot(x, width).bytes)
-  tab.type("Open a saved disc", "dot.json")
+  open_file(tab, file_with_dot(x, width))
   expect tab.is_visible("That file isn't a disc that was saved here.") != is_allowed
   expect copies(tab).size == if is_allowed { 1 } else { 3 }
 }
