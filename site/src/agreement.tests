@@ -4,7 +4,8 @@ import test_tabs { BrowserTab, css, wait }
 import ./animals/stable
 import ./looking { download_svg, has_color, mirror, open_sharp, paper }
 import ./picture/ruler { Place, read_svg, sample }
-import ./rules/disc { Animal, Change, Disc, Ring, Tint }
+import ./rules/disc { Disc, Ring }
+import ./rules/sketches { carved, first_disc_with }
 
 with test_tabs
 
@@ -61,10 +62,6 @@ fn expect_agreement(disc: Disc) {
   }
 }
 
-fn animal(name: Str) -> Animal {
-  stable.animals.first_where(it => it.name == name) else panic("there's no such animal")
-}
-
 test "the first disc is the same in the file, on paper and at every flash" {
   set_time_limit(120s)
   expect_agreement(stable.first_disc())
@@ -72,29 +69,25 @@ test "the first disc is the same in the file, on paper and at every flash" {
 
 test "so is one ring with the fewest slots, drifting back as fast as it can" {
   set_time_limit(120s)
-  expect_agreement(Disc(8, Ring { tint: :mint, animal: animal("Fox"), drift: -90, has_pole: true }))
+  expect_agreement(Disc(8, Ring { tint: :mint, animal: carved("Fox"), drift: -90, has_pole: true }))
 }
 
 test "so are two rings with an odd number of slots" {
   set_time_limit(120s)
-  var disc = Disc(11, Ring { tint: :rose, animal: animal("Hare"), drift: 55 })
-  disc.add(Ring { tint: :sky, animal: animal("Fish"), drift: -40, has_pole: true })
+  var disc = Disc(11, Ring { tint: :rose, animal: carved("Hare"), drift: 55 })
+  disc.add(Ring { tint: :sky, animal: carved("Fish"), drift: -40, has_pole: true })
   expect_agreement(disc)
 }
 
 test "so are four rings with the most slots and the most copies" {
   set_time_limit(120s)
-  var disc = stable.first_disc()
-  disc.add(Ring { tint: :mint, animal: animal("Fish"), drift: -90 })
-  for change in [Change.slots(16), :ring(:sky, :drift(90))] { disc.apply(change) }
-  expect_agreement(disc)
+  fourth = Ring { tint: :mint, animal: carved("Fish"), drift: -90 }
+  expect_agreement(first_disc_with([:add(fourth), :slots(16), :ring(:sky, :drift(90))]))
 }
 
 test "so is the first disc with borders on its outer and inner rings" {
   set_time_limit(120s)
-  var disc = stable.first_disc()
-  for tint in [Tint.sky, Tint.rose] { disc.apply(:ring(tint, :border(true))) }
-  expect_agreement(disc)
+  expect_agreement(first_disc_with([:ring(:sky, :border(true)), :ring(:rose, :border(true))]))
 }
 
 test "they still agree after a change, when the paper is printed from the dialog" {

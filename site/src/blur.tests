@@ -7,9 +7,8 @@ import ./looking {
 }
 import ./picture/ruler { Piece, Place, read_svg, sample }
 import ./picture/svg { svg_file }
-import ./rules/disc { Change }
 import ./rules/layout { DiscSize, SlotWidth }
-import ./rules/sketches { still_with_border, upright }
+import ./rules/sketches { first_disc_with, still_with_border, upright }
 
 with test_tabs
 
@@ -84,8 +83,7 @@ fn mean_color(pieces: [Piece], radius: F64, degrees: F64, sweep: F64) -> List<F6
 test "a flash is the file's face, averaged over the angle for which the file's slots are open" {
   set_time_limit(120s)
   cut: (DiscSize, SlotWidth) = each((120, 6), (180, 3), (350, 4.5))
-  var disc = stable.first_disc()
-  for change in [Change.size(cut.0), :slot_width(cut.1)] { disc.apply(change) }
+  disc = first_disc_with([:size(cut.0), :slot_width(cut.1)])
   tab = open_sharp(disc)
   tab.click("Real blur")
   tab.click("Next flash")

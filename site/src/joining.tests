@@ -1,20 +1,17 @@
 // A large disc's pieces, measured on their canvases against the SVG file of the whole disc.
 import test_tabs { BrowserTab, css, role, wait }
-import ./animals/stable
 import ./looking { is_color, open_sharp, open_still }
 import ./picture/ruler { Place, read_svg, sample }
 import ./picture/svg { svg_file }
-import ./rules/disc { Change, Disc, Tint }
+import ./rules/disc { Disc, Tint }
 import ./rules/drawing { Ink }
 import ./rules/layout { DiscSize }
-import ./rules/sketches { dash, still_with_border }
+import ./rules/sketches { dash, first_disc_with, still_with_border }
 
 with test_tabs
 
-fn disc_of(size: DiscSize) -> Disc {
-  var disc = stable.first_disc()
-  for change in [Change.size(size), :slot_width(4.5), :slots(13)] { disc.apply(change) }
-  disc
+fn disc_to_print(size: DiscSize) -> Disc {
+  first_disc_with([:size(size), :slot_width(4.5), :slots(13)])
 }
 
 // The part of the disc that a sheet should have, in millimeters from the center.
@@ -49,7 +46,7 @@ fn is_printed(tab: BrowserTab, part: Part, at: Place, color: Str) -> Bool {
 test "each piece is its part of the disc at true size, and so is a strip that two of them share" {
   set_time_limit(120s)
   size = each(120, 190, 240, 250, 350)
-  (tab, file) = (open_sharp(disc_of(size)), read_svg(svg_file(disc_of(size))))
+  (tab, file) = (open_sharp(disc_to_print(size)), read_svg(svg_file(disc_to_print(size))))
   tab.set_printing(true)
   for part in parts(size) {
     // Of every three places, one is within 5 mm of each center line. They're all near an edge.
@@ -96,7 +93,7 @@ test "on the quarters of the largest disc, a dash is 1.71 mm wide and its border
 test "a piece stops 5 mm past a center line, and has a cross beyond each end of that line" {
   set_time_limit(120s)
   size = each(190, 240, 250, 350)
-  tab = open_sharp(disc_of(size))
+  tab = open_sharp(disc_to_print(size))
   tab.set_printing(true)
   for part in parts(size) {
     (x_side, y_side) =
@@ -167,7 +164,7 @@ fn is_inked(tab: BrowserTab, part: Part) -> Bool {
 test "every piece is printed with its name, and a bar to measure" {
   set_time_limit(120s)
   size = each(120, 240, 350)
-  tab = open_sharp(disc_of(size))
+  tab = open_sharp(disc_to_print(size))
   if each(true, false) { tab.click("Print the disc") }
   tab.set_printing(true)
   check = "Print at 100%, and measure this bar. It should be 50 mm long."

@@ -1,8 +1,7 @@
 import test_tabs { BrowserTab, css, wait }
-import ./animals/stable
 import ./rules/disc { Animal, Disc, Ring }
 import ./rules/drawing { Stroke }
-import ./rules/sketches { line, pairs }
+import ./rules/sketches { carved, line, pairs }
 import ./looking {
   color_on_disc, color_on_pad, draw, mirror, open_still, pad, pad_pixel, patches, pixel,
   point_on_pad, saved_disc, store_disc,
@@ -148,7 +147,7 @@ test "Paint and Erase take nothing from above the pad, where the Pen runs along 
 test "a sweep goes on when it comes back to the pad, and is still one step" {
   tab = open_still()
   for button in ["Swap for Hare", "Erase"] { tab.click(button) }
-  hare = stable.animals[2].drawing
+  hare = carved("Hare").drawing
   draw(tab, over_the_top + [(200, -150), (130, -150)])
   expect saved_disc(tab).rings[0].animal.drawing == hare[..4] + hare[5..]
   tab.click("Undo")

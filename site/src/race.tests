@@ -1,8 +1,7 @@
 import test_tabs { BrowserTab, css }
-import ./animals/stable
 import ./rules/disc { Animal }
 import ./rules/motion { Motion }
-import ./rules/sketches { line }
+import ./rules/sketches { first_disc_with, line }
 import ./looking {
   color_on_disc, color_on_pad, copies, draw, has_poles, mirror, open_still, paper, patches,
   saved_disc, slide, store_disc,
@@ -113,8 +112,7 @@ fn outer_ring_colors(tab: BrowserTab) -> List<Text> {
 test "a detailed ring's picture changes just when its count of copies does" {
   set_time_limit(120s)
   shading = List.filled_by(50, row => line(List.filled_by(100, i => (4 * i - 200, 4 * row - 100))))
-  var detailed = stable.first_disc()
-  detailed.apply(:ring(:sky, :animal(Animal { name: "Horse", drawing: shading })))
+  detailed = first_disc_with([:ring(:sky, :animal(Animal { name: "Horse", drawing: shading }))])
   tab = open_still()
   store_disc(tab, detailed)
   before = outer_ring_colors(tab)

@@ -4,6 +4,7 @@ import ./looking {
   saved_disc, slide, store_disc,
 }
 import ./rules/disc { Animal, Ring }
+import ./rules/sketches { carved }
 
 with test_tabs
 
@@ -132,7 +133,7 @@ test "work that's still in hand is asked about, and is in the file" {
 test "the file has the very disc that's replaced, whatever another tab does meanwhile" {
   set_time_limit(120s)
   (tab, wanted) = (open_with_dot(), each(stable.first_disc(), plain_disc))
-  theirs = Disc(16, Ring { tint: :rose, animal: stable.animals[2] })
+  theirs = Disc(16, Ring { tint: :rose, animal: carved("Hare") })
   ask_for(tab, wanted)
   store_disc(tab, theirs, is_heard: each(true, false))
   wait(100ms)
@@ -145,7 +146,7 @@ test "the file has the very disc that's replaced, whatever another tab does mean
 test "a change that this tab hasn't heard of is asked about too" {
   set_time_limit(120s)
   (tab, wanted) = (open_still(), each(stable.first_disc(), plain_disc))
-  theirs = Disc(16, Ring { tint: :rose, animal: stable.animals[2] })
+  theirs = Disc(16, Ring { tint: :rose, animal: carved("Hare") })
   store_disc(tab, theirs, is_heard: false)
   ask_for(tab, wanted)
   tab.click("Keep it")

@@ -6,6 +6,7 @@ import ./rules/disc { Disc, Ring }
 import ./looking {
   copies, mirror, open_still, pad, point_on_mirror, point_on_pad, saved_disc, store_disc,
 }
+import ./rules/sketches { carved }
 
 with test_tabs
 
@@ -60,7 +61,7 @@ test "a slider that was swiped from still follows the disc, and a mouse" {
   tab = open_phone()
   tab.focus("Bob")
   swipe(tab, "Bob", 0.9, (0.0, 60.0))
-  store_disc(tab, Disc(12, Ring { tint: :sky, animal: stable.animals[2] }))
+  store_disc(tab, Disc(12, Ring { tint: :sky, animal: carved("Hare") }))
   expect becomes_true(1s, () => tab.value("Bob") == "60")
   box = tab.bounding_box("Bob")
   tab.point_at("Bob", 2.0, box.height / 2.0)

@@ -3,6 +3,7 @@ import test_tabs { BrowserTab, wait }
 import ./animals/stable
 import ./looking { open_still, point_on_mirror, point_on_pad, saved_disc, store_disc }
 import ./rules/disc { Change, Disc }
+import ./rules/sketches { changed, first_disc_with }
 
 with test_tabs
 
@@ -31,11 +32,6 @@ fn end(tab: BrowserTab, work: Work) {
   tab.pointer_up()
 }
 
-fn changed(take disc: Disc, change: Change) -> Disc {
-  disc.apply(change)
-  disc
-}
-
 fn save_elsewhere(tab: BrowserTab, disc: Disc) {
   store_disc(tab, disc)
   wait(100ms)
@@ -52,19 +48,19 @@ test "both tabs' work is kept, as if they had taken turns" {
   for change in [Change.move(:sky, 2), :ring(:sky, :erase([0])), :remove(:sky)] {
     save_elsewhere(tab, stable.first_disc())
     begin(tab, work)
-    save_elsewhere(tab, changed(stable.first_disc(), change))
+    save_elsewhere(tab, first_disc_with([change]))
     end(tab, work)
 
     // The eraser gives up, since its pieces may have changed places.
     kept = if work == :erasing { stable.first_disc() } else { alone }
-    expect saved_disc(tab) == changed(kept, change)
+    expect saved_disc(tab) == changed(kept, [change])
   }
 }
 
 test "Undo and Redo don't erase a change that this tab hasn't heard of" {
   (tab, key) = (open_still(), each("ctrl+z", "ctrl+y"))
   for button in ["Swap for Fox", "Swap for Hare", "Undo"] { tab.click(button) }
-  theirs = changed(saved_disc(tab), :remove(:rose))
+  theirs = changed(saved_disc(tab), [:remove(:rose)])
   store_disc(tab, theirs, is_heard: false)
   tab.press(key)
   tab.reload()

@@ -3,13 +3,12 @@ import ../animals/stable
 import ../rules/disc { Animal, Disc, Ring, Tint }
 import ../rules/drawing { Ink, Stroke }
 import ../rules/layout { DiscSize }
-import ../rules/sketches { dash, still_with_border, upright }
+import ../rules/sketches { Sketch, changed, dash, first_disc_with, still_with_border, upright }
 import ./ruler { Piece, Place, read_svg, sample }
 import ./svg { svg_file }
 
-fn printed(take disc: Disc, size: DiscSize = 180) -> List<Piece> {
-  disc.apply(:size(size))
-  read_svg(svg_file(disc))
+fn printed(disc: Disc, size: DiscSize = 180) -> List<Piece> {
+  read_svg(svg_file(changed(disc, [:size(size)])))
 }
 
 // The ink or the tint at a place in the slice whose center line is at this angle.
@@ -77,17 +76,13 @@ test "where two strokes cross, there's soot only round the outside" {
 }
 
 test "a ring with no drawing gets no border" {
-  var disc = still_with_border(:sky, [])
-  with_border = svg_file(disc)
-  disc.apply(:ring(:sky, :border(false)))
-  expect with_border == svg_file(disc)
+  disc = still_with_border(:sky, [])
+  expect svg_file(disc) == svg_file(changed(disc, [:ring(:sky, :border(false))]))
 }
 
 test "a border changes nothing on the other rings" {
-  var disc = stable.first_disc()
-  before = printed(disc)
-  disc.apply(:ring(:cream, :border(true)))
-  after = printed(disc)
+  before = printed(stable.first_disc())
+  after = printed(first_disc_with([:ring(:cream, :border(true))]))
   expect after.size > before.size
   expect after.filter(it => not (35.0 < it.middle.radius() < 55.7))
     == before.filter(it => not (35.0 < it.middle.radius() < 55.7))
@@ -123,9 +118,6 @@ fn expect_bordered(animal: Animal, size: DiscSize) {
     }
   }
 }
-
-type Sketch = Animal
-  where it.drawing.size <= 6 and it.drawing.all(stroke => stroke.points.size <= 12)
 
 test "a border covers the paper near any drawing, and none of its ink" (
   animal: Sketch,

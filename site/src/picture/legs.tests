@@ -2,9 +2,9 @@
 import codec
 import sha256 { sha256 }
 import ../animals/stable
-import ../rules/disc { Disc }
+import ../rules/disc { Change, Disc }
 import ../rules/drawing { Ink, Stroke }
-import ../rules/sketches { line }
+import ../rules/sketches { changed, first_disc_with, line }
 import ./ruler { Piece, read_svg }
 import ./svg { svg_file }
 
@@ -16,10 +16,8 @@ fn tremble(i: Int) -> Int { i / 3 % 2 }
 fn wave(i: Int) -> Int { (2.0 * (F64(i) / 2.2).sin()).round().to_int_clamped() }
 
 fn in_place_of_horse(drawing: [Stroke]) -> Disc {
-  var disc = stable.first_disc()
-  disc.apply(:ring(:sky, :clear))
-  for stroke in drawing { disc.apply(:ring(:sky, :add(stroke))) }
-  disc
+  cleared = first_disc_with([:ring(:sky, :clear)])
+  changed(cleared, drawing.map(stroke => Change.ring(:sky, :add(stroke))))
 }
 
 // The scarlet lines of the outer ring, copy by copy.
@@ -61,12 +59,7 @@ test "two legs with a gap between them give the file that they always did" {
 }
 
 test "so does each carved animal" {
-  found = stable.animals.map(animal => {
-    var disc = stable.first_disc()
-    disc.apply(:ring(:sky, :animal(animal)))
-    fingerprint(disc)
-  })
-
+  found = stable.animals.map(animal => fingerprint(first_disc_with([:ring(:sky, :animal(animal))])))
   expect found == [
     "a2ab62446f853c29", "2ecb92636be3dceb", "db1934c87532ea76", "32238348b9375e36",
     "33d4fbf838024d6c", "f9add38ca8cb4dea",

@@ -3,12 +3,12 @@ import math { pi }
 import sha256 { sha256 }
 import ../animals/stable
 import ../rules/commentary { fit_note, slot_note }
-import ../rules/disc { Animal, Ring, Tint }
+import ../rules/disc { Animal, Tint }
 import ../rules/drawing { Ink, Stroke }
 import ../rules/drift { Drift, Slots, max_slots, min_slots }
 import ../rules/layout { DiscSize, RingCount, SlotWidth, slot_widths }
 import ../rules/motion { Motion }
-import ../rules/sketches { line }
+import ../rules/sketches { Sketch, carved, disc_of, first_disc_with, line }
 import ./ruler { Piece, Place, read_svg, sample }
 
 // The edges of a 180 mm disc's rings, from the rim inward, for each number of rings.
@@ -25,29 +25,17 @@ fn edges_of(disc: Disc, index: Int) -> (F64, F64) {
   (all[index] * scale, all[index + 1] * scale)
 }
 
-fn resized(take disc: Disc, size: DiscSize, slot_width: SlotWidth = 3) -> Disc {
-  disc.apply(:size(size))
-  disc.apply(:slot_width(slot_width))
-  disc
-}
-
-fn bordered(take disc: Disc, has_border: Bool = true) -> Disc {
-  for tint in Tint.all { disc.apply(:ring(tint, :border(has_border))) }
-  disc
-}
-
 // No ornament has these inks, so each tells one ring's animal from the rest of the disc.
 const ring_inks: List<Ink> = [:leaf, :peacock, :blush, :chestnut]
 
-fn disc_of(animal: Animal, rings: RingCount, slots: Slots, drift: Drift) -> Disc {
-  all = List.filled_by(rings, index => {
-    drawing = animal.drawing.map(stroke => Stroke { ..stroke, ink: ring_inks[index] })
-    Ring { tint: Tint.all[index], animal: Animal { ..animal, drawing }, drift }
-  })
+// The disc's file, with each ring's animal repainted in that ring's ink.
+fn read_repainted(take disc: Disc) -> List<Piece> {
+  for index, ring in copy disc.rings {
+    every_stroke = List.filled_by(ring.animal.drawing.size, i => i)
+    disc.apply(:ring(ring.tint, :paint(every_stroke, ring_inks[index])))
+  }
 
-  var disc = Disc(slots, all[0])
-  for ring in all[1..] { disc.add(ring) }
-  disc
+  read_svg(svg_file(disc))
 }
 
 fn in_ink(pieces: [Piece], ink: Ink) -> List<Piece> {
@@ -57,7 +45,7 @@ fn in_ink(pieces: [Piece], ink: Ink) -> List<Piece> {
 // Every copy is there, and its ink and its border stay in its own slice of its own ring. A
 // micrometer is allowed for the rounding of the file's angles.
 fn expect_clear(disc: Disc) {
-  pieces = read_svg(svg_file(disc))
+  pieces = read_repainted(disc)
   for index, ring in disc.rings {
     (outer, inner) = edges_of(disc, index)
     (copies, strokes) =
@@ -78,9 +66,6 @@ fn expect_clear(disc: Disc) {
   }
 }
 
-type Sketch = Animal
-  where it.drawing.size <= 6 and it.drawing.all(stroke => stroke.points.size <= 12)
-
 test "the file's ink never touches a slot, another ring or its neighbor" (
   animal: Sketch,
   rings: RingCount,
@@ -89,9 +74,7 @@ test "the file's ink never touches a slot, another ring or its neighbor" (
   size: DiscSize,
   has_border: Bool,
 ) {
-  expect_clear(
-    bordered(resized(disc_of(animal, rings, slots, drift), size), has_border: has_border)
-  )
+  expect_clear(disc_of(animal, rings, slots, drift, size: size, has_border: has_border))
 }
 
 test "nor does a frame with sharp corners, in the widest pen and the wildest motion" {
@@ -103,18 +86,19 @@ test "nor does a frame with sharp corners, in the widest pen and the wildest mot
 
   motion = each(Motion {}, Motion { bob: 100, lean: 100, stretch: 100, stride: 100 })
   (slots, drift) = each((8, -90), (16, 90))
-  disc = disc_of(Animal { drawing: [frame], motion }, each(1, 2, 3, 4), slots, drift)
-  expect_clear(bordered(resized(disc, each(120, 180, 350)), has_border: each(false, true)))
+  (animal, rings, size) =
+    (Animal { drawing: [frame], motion }, each(1, 2, 3, 4), each(120, 180, 350))
+  expect_clear(disc_of(animal, rings, slots, drift, size: size, has_border: each(false, true)))
 }
 
 test "nor does any carved animal" {
-  disc = disc_of(stable.animals[each(0..stable.animals.size)], 4, 12, 28)
-  expect_clear(bordered(resized(disc, each(120, 180, 350)), has_border: each(false, true)))
+  animal = stable.animals[each(0..stable.animals.size)]
+  expect_clear(disc_of(animal, 4, 12, 28, size: each(120, 180, 350), has_border: each(false, true)))
 }
 
 test "a line and a dot have their real sizes, and are reversed" {
   drawing = [line([(-100, 50), (100, 50)], width: 30), line([(100, -50)], width: 20)]
-  pieces = in_ink(read_svg(svg_file(disc_of(Animal { drawing }, 1, 12, 0))), :leaf)
+  pieces = in_ink(read_repainted(disc_of(Animal { drawing }, 1, 12, 0)), :leaf)
 
   // A lone ring's middle is 62.5 mm out, and a unit of the pad is 0.08 mm on it.
   (bar, dot) = (pieces[0], pieces[1])
@@ -126,7 +110,7 @@ test "a line and a dot have their real sizes, and are reversed" {
 
 test "a drawing that's too tall fills its ring's height, at the size that the note gives" {
   disc = disc_of(Animal { drawing: [line([(0, -200), (0, 200)], width: 60)] }, 1, 12, 0)
-  post = in_ink(read_svg(svg_file(disc)), :leaf)[0]
+  post = in_ink(read_repainted(disc), :leaf)[0]
   height = post.line[0].distance(post.line[post.line.size - 1]) + 2.0 * post.half_width
 
   // At full size it would be 36.8 mm high. The ring has 29, less what its curve takes at the
@@ -136,8 +120,8 @@ test "a drawing that's too tall fills its ring's height, at the size that the no
 
 test "each ring's paper runs from edge to edge, and no ornament covers its animals" {
   rings = each(1, 2, 3, 4)
-  disc = resized(disc_of(Animal { drawing: [line([(0, 0)])] }, rings, 9, 0), each(120, 180, 350))
-  pieces = read_svg(svg_file(disc))
+  disc = disc_of(Animal { drawing: [line([(0, 0)])] }, rings, 9, 0, size: each(120, 180, 350))
+  pieces = read_repainted(disc)
   for index in 0..rings {
     (outer, inner) = edges_of(disc, index)
     gilt = 0.4 * (F64(disc.size) / 2.0 - 13.0) / 77.0
@@ -156,7 +140,7 @@ test "any number of slots are evenly spaced, as wide as was chosen and 11 mm dee
   slots = each(min_slots..=max_slots)
   cut: (DiscSize, SlotWidth) = each((180, 3), (120, 6), (300, 3), (350, 1), (190, 4.5))
   (rim, half) = (F64(cut.0) / 2.0, F64(cut.1) / 2.0)
-  pieces = read_svg(svg_file(resized(disc_of(Animal {}, 1, slots, 0), cut.0, slot_width: cut.1)))
+  pieces = read_svg(svg_file(disc_of(Animal {}, 1, slots, 0, size: cut.0, slot_width: cut.1)))
   expect pieces[0].line.all(at => rim - 11.001 <= at.radius() <= rim + 0.001)
   for slot in 0..slots {
     degrees = 360.0 * F64(slot) / F64(slots)
@@ -176,7 +160,7 @@ test "any number of slots are evenly spaced, as wide as was chosen and 11 mm dee
 test "the figures are those of the slots in the file, at every size and width" {
   (size, slots) = (120 + 10 * each(0..24), each(min_slots..=max_slots))
   for width in slot_widths {
-    disc = resized(disc_of(Animal {}, 1, slots, 0), size, slot_width: width)
+    disc = disc_of(Animal {}, 1, slots, 0, size: size, slot_width: width)
 
     // The scissors begin at a slot's mouth, and go down one side of it and across its bottom.
     [mouth, corner, other_corner, ..] = read_svg(svg_file(disc))[0].line else panic("it's uncut")
@@ -194,19 +178,19 @@ fn measured_edges(disc: Disc) -> List<Text> {
 }
 
 test "a 300 mm disc is one file with a 5 mm margin, and its rings keep their proportions" {
-  disc = resized(stable.first_disc(), 300)
+  disc = first_disc_with([:size(300)])
   expect svg_file(disc).contains("width='310mm' height='310mm'")
   expect measured_edges(disc) == ["137.0", "99.6", "62.3", "35.6"]
 }
 
 test "so do four rings on the smallest disc, which still hold their animals" {
-  disc = resized(disc_of(stable.animals[4], 4, 16, 50), 120, slot_width: 6)
+  disc = disc_of(carved("Fox"), 4, 16, 50, size: 120, slot_width: 6)
   expect measured_edges(disc) == ["47.0", "36.0", "25.6", "17.1", "9.8"]
   expect_clear(disc)
 }
 
 test "the poles and the hub keep their proportions too" {
-  pieces = read_svg(svg_file(resized(stable.first_disc(), 350)))
+  pieces = read_svg(svg_file(first_disc_with([:size(350)])))
   [.., boss, dot] = pieces else panic("the file is empty")
   pole = in_ink(pieces, :gold).first_where(it => it.fill is none) else panic("there's no pole")
 
@@ -238,7 +222,7 @@ test "the disc that the preview follows has just the picture of the one that's p
   slot_width: SlotWidth,
   has_border: Bool,
 ) {
-  plain = resized(disc_of(animal, rings, slots, drift), size, slot_width: slot_width)
-  disc = bordered(plain, has_border: has_border)
+  disc =
+    disc_of(animal, rings, slots, drift, size: size, slot_width: slot_width, has_border: has_border)
   expect face(disc.as_pictured()) == face(disc)
 }

@@ -1,4 +1,5 @@
 import json
+import ./sketches { carved, changed }
 
 fn three_rings() -> Disc {
   var disc = Disc(12, Ring { tint: :sky, animal: Animal {} })
@@ -25,13 +26,12 @@ test "a change that's out of date does nothing" {
 }
 
 test "whatever is done to a disc, it can be saved and read back" (changes: List<Change>) {
-  var disc = three_rings()
-  for change in changes { disc.apply(change) }
+  disc = changed(three_rings(), changes)
   expect json.try_decode<Disc>(json.encode(disc)) == disc
 }
 
 fn name_after_clear(name: Str) -> Text {
-  var disc = Disc(12, Ring { tint: :sky, animal: Animal { ..stable.animals[0], name } })
+  var disc = Disc(12, Ring { tint: :sky, animal: Animal { ..carved("Horse"), name } })
   disc.apply(:ring(:sky, :clear))
   disc.rings[0].animal.name
 }

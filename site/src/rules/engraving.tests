@@ -1,23 +1,9 @@
 import math { pi }
-import ./disc { Animal, Ring, Tint }
+import ./disc { Animal }
 import ./drift { Drift, Slots }
 import ./layout { DiscSize, RingCount }
 import ./motion { Motion }
-import ./sketches { line }
-
-fn disc_of(
-  animal: Animal,
-  rings: RingCount,
-  slots: Slots,
-  drift: Drift,
-  size: DiscSize = 180,
-  has_border: Bool = false,
-) -> Disc {
-  var disc = Disc(slots, Ring { tint: :cream, animal, drift, has_border })
-  for tint in Tint.all[1..rings] { disc.add(Ring { tint, animal, drift, has_border }) }
-  disc.apply(:size(size))
-  disc
-}
+import ./sketches { disc_of, line }
 
 // This measures with real trigonometry, and shares nothing with `RingSlice.holds`.
 fn expect_clear(disc: Disc) {
