@@ -4,6 +4,7 @@ import test_tabs { BrowserTab, TestColor, TestFile, css, open_blank_tab, role, w
 import ./picture/ruler { Place }
 import ./rules/disc { Disc, Tint }
 import ./rules/drawing { Ink }
+import ./rules/layout { DiscSize }
 
 pub const mirror = role(:img, "The disc in the mirror")
 pub const paper = role(:img, "The disc on paper")
@@ -30,19 +31,21 @@ pub fn open_sharp(disc: Disc) -> BrowserTab {
   tab
 }
 
+// A disc fills its canvas whatever its size, so a helper that measures in millimeters has to be
+// given any size but this.
+const first_size: DiscSize = 180
+
 // The pixel that's this far from the center of the disc, and this far clockwise from the top.
-pub fn pixel(tab: BrowserTab, target: Str, millimeters: F64, degrees: F64) -> (F64, F64) {
-  pixel_across(tab.bounding_box(target).width, millimeters, degrees)
+pub fn pixel(tab: BrowserTab, target: Str, millimeters: F64, degrees: F64, size: DiscSize = first_size) -> (F64, F64) {
+  pixel_at(Place.polar(millimeters, degrees), tab.bounding_box(target).width, size)
 }
 
-fn pixel_across(width: F64, millimeters: F64, degrees: F64) -> (F64, F64) {
-  half = width / 2.0
-  radius = half * millimeters / 90.0
-  (half + radius * degrees.to_radians().sin(), half - radius * degrees.to_radians().cos())
+fn pixel_at(at: Place, width: F64, size: DiscSize) -> (F64, F64) {
+  ((at.x / F64(size) + 0.5) * width, (at.y / F64(size) + 0.5) * width)
 }
 
-pub fn color_on_disc(tab: BrowserTab, target: Str, millimeters: F64, degrees: F64) -> Text {
-  (x, y) = pixel(tab, target, millimeters, degrees)
+pub fn color_on_disc(tab: BrowserTab, target: Str, millimeters: F64, degrees: F64, size: DiscSize = first_size) -> Text {
+  (x, y) = pixel(tab, target, millimeters, degrees, size: size)
   color(tab, target, x, y)
 }
 
@@ -59,8 +62,9 @@ pub fn color(tab: BrowserTab, target: Str, x: F64, y: F64) -> Text {
 
 // Whether a canvas has just this color, or "clear", at a place on the disc. `width` is the
 // canvas's.
-pub fn has_color(tab: BrowserTab, target: Str, width: F64, at: Place, wanted: Str) -> Bool {
-  is_color(tab.color_at(target, (at.x / 180.0 + 0.5) * width, (at.y / 180.0 + 0.5) * width), wanted)
+pub fn has_color(tab: BrowserTab, target: Str, width: F64, at: Place, wanted: Str, size: DiscSize = first_size) -> Bool {
+  (x, y) = pixel_at(at, width, size)
+  is_color(tab.color_at(target, x, y), wanted)
 }
 
 pub fn is_color(found: TestColor, wanted: Str) -> Bool {
@@ -73,10 +77,10 @@ fn difference(found: TestColor, hex: Str) -> Int {
 }
 
 // The angles at which patches of a color begin, going once round a circle.
-pub fn patches(tab: BrowserTab, target: Str, millimeters: F64, wanted: Str) -> List<Int> {
+pub fn patches(tab: BrowserTab, target: Str, millimeters: F64, wanted: Str, size: DiscSize = first_size) -> List<Int> {
   width = tab.bounding_box(target).width
   found = List.filled_by(360, angle => {
-    (x, y) = pixel_across(width, millimeters, F64(angle))
+    (x, y) = pixel_at(Place.polar(millimeters, F64(angle)), width, size)
     color(tab, target, x, y) == wanted
   })
 
@@ -85,7 +89,8 @@ pub fn patches(tab: BrowserTab, target: Str, millimeters: F64, wanted: Str) -> L
     .filter(angle => found[angle] and not found[(angle + 359) % 360])
 }
 
-// Whether the outermost ring has a pole at each of `count` even steps from the angle `first`.
+// Whether the outermost ring of a 180 mm disc has a pole at each of `count` even steps from the
+// angle `first`.
 pub fn has_poles(tab: BrowserTab, target: Str, count: Int, first: F64 = 0.0) -> Bool {
   count.all_below(i => {
     degrees = first + 360.0 * F64(i) / F64(count)
@@ -128,15 +133,15 @@ pub fn draw(tab: BrowserTab, points: [(Int, Int)]) {
   tab.pointer_up()
 }
 
-pub fn point_on_mirror(tab: BrowserTab, millimeters: F64, degrees: F64) {
-  (x, y) = pixel(tab, mirror, millimeters, degrees)
+pub fn point_on_mirror(tab: BrowserTab, millimeters: F64, degrees: F64, size: DiscSize = first_size) {
+  (x, y) = pixel(tab, mirror, millimeters, degrees, size: size)
   tab.point_at(mirror, x, y)
 }
 
-pub fn drag(tab: BrowserTab, millimeters: F64, angles: [F64]) {
-  point_on_mirror(tab, millimeters, angles[0])
+pub fn drag(tab: BrowserTab, millimeters: F64, angles: [F64], size: DiscSize = first_size) {
+  point_on_mirror(tab, millimeters, angles[0], size: size)
   tab.pointer_down()
-  for degrees in angles[1..] { point_on_mirror(tab, millimeters, degrees) }
+  for degrees in angles[1..] { point_on_mirror(tab, millimeters, degrees, size: size) }
   tab.pointer_up()
 }
 

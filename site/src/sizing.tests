@@ -107,13 +107,13 @@ test "a file with a size or a width that isn't offered is refused, and the disc 
   expect saved_disc(tab) == stable.first_disc() and tab.is_disabled("Undo")
 }
 
-// In these last tests, lengths in the mirror are ninetieths of the way from its center to its rim.
-
 test "a press in the mirror picks the ring that's there at this size" {
   tab = open_still()
-  for (size, name) in [("180 mm", "Ostrich"), ("120 mm", "Horse")] {
-    tab.type("Size", size)
-    point_on_mirror(tab, 0.6 * 90.0, 0.0)
+  for (size, name) in [(180, "Ostrich"), (120, "Horse")] {
+    tab.type("Size", "{size} mm")
+
+    // It's the same place in the mirror both times.
+    point_on_mirror(tab, 0.3 * F64(size), 0.0, size: size)
     tab.pointer_down()
     tab.pointer_up()
     expect tab.texts(css(".selected strong")) == [name]
@@ -124,15 +124,17 @@ test "the disc fills the mirror at every size, and the scale of a drag is on its
   tab = open_still()
   size = each(120, 350)
   tab.type("Size", "{size} mm")
-  expect color_on_disc(tab, mirror, 89.4, 5.0) != "clear"
-  expect color_on_disc(tab, mirror, 90.6, 40.0) == "clear"
+  rim = F64(size) / 2.0
+  expect color_on_disc(tab, mirror, rim - rim / 150.0, 5.0, size: size) != "clear"
+  expect color_on_disc(tab, mirror, rim + rim / 150.0, 40.0, size: size) == "clear"
 
-  edge = 90.0 * F64(size - 26) / F64(size)
-  point_on_mirror(tab, edge - 5.0, 0.0)
+  // The outer ring is dragged just inside its edge, and its scale is just outside.
+  (grip, scale) = (rim - 13.0 - rim / 18.0, rim - 13.0 + rim / 45.0)
+  point_on_mirror(tab, grip, 0.0, size: size)
   tab.pointer_down()
-  point_on_mirror(tab, edge - 5.0, 44.0)
+  point_on_mirror(tab, grip, 44.0, size: size)
   (glass, stop) = (tab.bounding_box(mirror), tab.bounding_box(css(".stop.chosen circle")))
-  (x, y) = pixel(tab, mirror, edge + 2.0, 44.0)
+  (x, y) = pixel(tab, mirror, scale, 44.0, size: size)
   expect (stop.x + stop.width / 2.0).is_near(glass.x + x, 2.0)
   expect (stop.y + stop.height / 2.0).is_near(glass.y + y, 2.0)
 }
