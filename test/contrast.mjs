@@ -4,7 +4,7 @@ import assert from "node:assert/strict"
 import { test } from "node:test"
 import { withBrowser } from "./support/chromium.mjs"
 import { readPng } from "./support/png.mjs"
-import { drawn } from "./support/workshop.mjs"
+import { drawn, stopSpinning } from "./support/workshop.mjs"
 
 // The screen has this many dots across each of the page's pixels.
 const sharpness = 2
@@ -14,7 +14,7 @@ function inEachScheme(name, check) {
     test(`${name}, in the ${scheme} scheme`, () =>
       withBrowser(async (browser) => {
         const tab = await browser.start()
-        await tab.click("[aria-label='Next flash']")
+        await stopSpinning(tab)
         await tab.mouseAt("mouseMoved", { x: 1, y: 1 })
         const features = [
           { name: "forced-colors", value: "active" },

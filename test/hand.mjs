@@ -4,7 +4,7 @@ import assert from "node:assert/strict"
 import { test } from "node:test"
 import { setTimeout as pause } from "node:timers/promises"
 import { withBrowser } from "./support/chromium.mjs"
-import { drawn, open, savedDisc } from "./support/workshop.mjs"
+import { drawn, open, savedDisc, stopSpinning } from "./support/workshop.mjs"
 
 const tools = ["Pen", "Shape", "Paint", "Erase"]
 const choose = (tab, tool) => tab.click(`.tool:nth-child(${tools.indexOf(tool) + 1})`)
@@ -206,7 +206,7 @@ for (const [seed, pointer] of ["mouse", "finger"].entries()) {
   test(`any path of a ${pointer} makes the same change, however late the page hears of it`, (t) =>
     withBrowser(async (browser) => {
       const [tab, roll] = [await browser.start(), dice(20270108 + seed)]
-      await tab.click("[aria-label='Next flash']")
+      await stopSpinning(tab)
       const first = await savedDisc(tab)
       for (const tool of [...tools, "the mirror"]) {
         await t.test(tool, async () => {
@@ -230,7 +230,7 @@ for (const [seed, pointer] of ["mouse", "finger"].entries()) {
 test("a swipe from any slider only scrolls, even while the page is stalled", () =>
   withBrowser(async (browser) => {
     const [tab, roll] = [await browser.start(), dice(5)]
-    await tab.click("[aria-label='Next flash']")
+    await stopSpinning(tab)
     const phone = { width: 390, height: 700, deviceScaleFactor: 1, mobile: true }
     await tab.command("Emulation.setDeviceMetricsOverride", phone)
     const sliders = "[...document.querySelectorAll('[type=range]')]"

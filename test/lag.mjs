@@ -4,7 +4,7 @@
 import assert from "node:assert/strict"
 import { test } from "node:test"
 import { withBrowser } from "./support/chromium.mjs"
-import { drawn, open } from "./support/workshop.mjs"
+import { drawn, open, stopSpinning } from "./support/workshop.mjs"
 
 const lane = "document.querySelector('.track input')"
 const count = "document.querySelector('.notches .chosen').textContent"
@@ -66,7 +66,7 @@ async function measure(sizes, isBlurred) {
   const times = {}
   await withBrowser(async (browser) => {
     const tab = await browser.start()
-    await tab.click("[aria-label='Next flash']")
+    await stopSpinning(tab)
     if (isBlurred) await tab.click(".controls [role=switch]")
     await open(tab, shadedDisc(sizes))
 

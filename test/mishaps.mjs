@@ -2,6 +2,7 @@
 // Does to the built page what a page test can't, in a Chromium of its own.
 import { test } from "node:test"
 import { withBrowser } from "./support/chromium.mjs"
+import { stopSpinning } from "./support/workshop.mjs"
 
 test("strokes outlast a browser that's killed", () =>
   withBrowser(async (browser) => {
@@ -42,7 +43,7 @@ test("every canvas gets its picture back, whichever one is wiped", () =>
     const inked = `${canvases}.filter((it) =>
       it.getContext("2d").getImageData(it.width / 2, it.height / 2, 1, 1).data[3] === 255).length`
 
-    await tab.click("[aria-label='Next flash']")
+    await stopSpinning(tab)
     await tab.click(".toolbar .primary")
     await tab.expect("document.querySelector('dialog canvas') !== null", true)
     const count = await tab.run(`${canvases}.length`)

@@ -4,6 +4,7 @@ import assert from "node:assert/strict"
 import { test } from "node:test"
 import { withBrowser } from "./support/chromium.mjs"
 import { readPages } from "./support/pdf.mjs"
+import { stopSpinning } from "./support/workshop.mjs"
 
 const papers = { A4: [210, 297], Letter: [215.9, 279.4] }
 
@@ -55,7 +56,7 @@ for (const hasDialog of [false, true]) {
   test(`every size is true on paper, ${hasDialog ? "with" : "without"} the dialog`, (t) =>
     withBrowser(async (browser) => {
       const tab = await browser.start()
-      await tab.click("[aria-label='Next flash']")
+      await stopSpinning(tab)
       if (hasDialog) await tab.click(".toolbar .primary")
       await tab.expect("document.querySelector('.print-dialog') !== null", hasDialog)
       for (const expected of cases) {

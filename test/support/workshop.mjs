@@ -2,6 +2,10 @@
 export const drawn =
   "new Promise((done) => requestAnimationFrame(() => requestAnimationFrame(done)))"
 
+// Stops the disc's spinning, which would keep painting the mirror. Stepping to a flash does that
+// whether or not the disc was spinning, and "Hold" is only there if it was.
+export const stopSpinning = (tab) => tab.click("[aria-label='Next flash']")
+
 // The disc's outer ring needs a new name, which shows that it has been opened.
 export async function open(tab, disc) {
   await tab.run(`{
