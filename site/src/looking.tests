@@ -36,7 +36,13 @@ pub fn open_sharp(disc: Disc) -> BrowserTab {
 const first_size: DiscSize = 180
 
 // The pixel that's this far from the center of the disc, and this far clockwise from the top.
-pub fn pixel(tab: BrowserTab, target: Str, millimeters: F64, degrees: F64, size: DiscSize = first_size) -> (F64, F64) {
+pub fn pixel(
+  tab: BrowserTab,
+  target: Str,
+  millimeters: F64,
+  degrees: F64,
+  size: DiscSize = first_size,
+) -> (F64, F64) {
   pixel_at(Place.polar(millimeters, degrees), tab.bounding_box(target).width, size)
 }
 
@@ -44,7 +50,13 @@ fn pixel_at(at: Place, width: F64, size: DiscSize) -> (F64, F64) {
   ((at.x / F64(size) + 0.5) * width, (at.y / F64(size) + 0.5) * width)
 }
 
-pub fn color_on_disc(tab: BrowserTab, target: Str, millimeters: F64, degrees: F64, size: DiscSize = first_size) -> Text {
+pub fn color_on_disc(
+  tab: BrowserTab,
+  target: Str,
+  millimeters: F64,
+  degrees: F64,
+  size: DiscSize = first_size,
+) -> Text {
   (x, y) = pixel(tab, target, millimeters, degrees, size: size)
   color(tab, target, x, y)
 }
@@ -62,7 +74,14 @@ pub fn color(tab: BrowserTab, target: Str, x: F64, y: F64) -> Text {
 
 // Whether a canvas has just this color, or "clear", at a place on the disc. `width` is the
 // canvas's.
-pub fn has_color(tab: BrowserTab, target: Str, width: F64, at: Place, wanted: Str, size: DiscSize = first_size) -> Bool {
+pub fn has_color(
+  tab: BrowserTab,
+  target: Str,
+  width: F64,
+  at: Place,
+  wanted: Str,
+  size: DiscSize = first_size,
+) -> Bool {
   (x, y) = pixel_at(at, width, size)
   is_color(tab.color_at(target, x, y), wanted)
 }
@@ -77,7 +96,13 @@ fn difference(found: TestColor, hex: Str) -> Int {
 }
 
 // The angles at which patches of a color begin, going once round a circle.
-pub fn patches(tab: BrowserTab, target: Str, millimeters: F64, wanted: Str, size: DiscSize = first_size) -> List<Int> {
+pub fn patches(
+  tab: BrowserTab,
+  target: Str,
+  millimeters: F64,
+  wanted: Str,
+  size: DiscSize = first_size,
+) -> List<Int> {
   width = tab.bounding_box(target).width
   found = List.filled_by(360, angle => {
     (x, y) = pixel_at(Place.polar(millimeters, F64(angle)), width, size)
@@ -133,7 +158,12 @@ pub fn draw(tab: BrowserTab, points: [(Int, Int)]) {
   tab.pointer_up()
 }
 
-pub fn point_on_mirror(tab: BrowserTab, millimeters: F64, degrees: F64, size: DiscSize = first_size) {
+pub fn point_on_mirror(
+  tab: BrowserTab,
+  millimeters: F64,
+  degrees: F64,
+  size: DiscSize = first_size,
+) {
   (x, y) = pixel(tab, mirror, millimeters, degrees, size: size)
   tab.point_at(mirror, x, y)
 }
