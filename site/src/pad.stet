@@ -4,8 +4,7 @@ import ./cursor { Cursor }
 import ./picture/canvas
 import ./picture/pad { paint_pad }
 import ./pointer { PointerArea, Share }
-import ./rules/curves { Place }
-import ./rules/drawing { pad_height, pad_width }
+import ./rules/drawing { Place, pad_height, pad_width }
 import ./rules/engraving { ring_slice }
 import ./rules/tools { ToolUse }
 import ./state/gesture { Holder }

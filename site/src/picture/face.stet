@@ -1,6 +1,7 @@
 // The whole face of the disc, as the mirror shows it, in micrometers from its center with y down.
 // The preview and the printout are both drawn from this, so they can't disagree.
 import ../rules/angles { evenly_spaced, full_turn, radians }
+import ../rules/curves { Pair }
 import ../rules/disc { Disc }
 import ../rules/drawing { Ink }
 import ../rules/drift { Slots, closest_copies }
@@ -8,7 +9,7 @@ import ../rules/engraving { Mark, engrave, pole, ring_slice }
 import ../rules/fit { Reach, RingSlice }
 import ../rules/layout { DiscSize, band, disc_radius, in_proportion, slot_bottom, slot_gap }
 import ./room { has_margin, has_room, room_halfway, stays_in }
-import ./shapes { Layer, Pair, Shape, circle }
+import ./shapes { Layer, Shape, circle }
 
 const rim_color: Literal = "#7c1d22"
 
@@ -139,7 +140,7 @@ proof fn shown_inside(shape: Shape, mark: Mark, slice: RingSlice, margin: Reach)
 
   claim has_margin(shape, slice, margin)
 
-  if shape.outline is :curve(start, bends, is_closed) {
+  if shape.outline is :drawn(:curve(start, bends, is_closed)) {
     prove every i, bend in bends {
       has_room(slice, bend.corner.0, bend.corner.1, mark.reach + margin, 1)
         and has_room(slice, bend.end.0, bend.end.1, mark.reach + margin, 1)

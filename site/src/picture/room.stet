@@ -3,8 +3,9 @@
 import ../rules/circles {
   distance_scales, distances_add, is_within, nearer_is_within, wider_is_within,
 }
+import ../rules/curves { Pair, is_halfway }
 import ../rules/fit { Reach, RingSlice, Spot }
-import ./shapes { Pair, Shape, is_halfway }
+import ./shapes { Shape }
 
 // Whether every point that steers a shape has room round it for the ink.
 pub spec fn stays_in(shape: Shape, slice: RingSlice) -> Bool {
@@ -23,9 +24,9 @@ pub spec fn has_margin(shape: Shape, slice: RingSlice, margin: Int) -> Bool {
 // The points that steer a shape.
 pub spec fn is_anchor(shape: Shape, point: Pair) -> Bool {
   match shape.outline {
-    :blank => false
-    :dot(center, _) => point == center
-    :curve(start, bends, _) =>
+    :drawn(:blank) => false
+    :drawn(:dot(center, _)) => point == center
+    :drawn(:curve(start, bends, _)) =>
       point == start or bends.any(bend => point == bend.corner or point == bend.end)
     // Nothing is known of these, so they could be anywhere.
     :ornament(_) => true
@@ -34,7 +35,7 @@ pub spec fn is_anchor(shape: Shape, point: Pair) -> Bool {
 
 // How far a shape's ink reaches from its line, given round ends and corners.
 pub spec fn spread(shape: Shape) -> Int {
-  radius = if shape.outline is :dot(_, radius) { radius } else { 0 }
+  radius = if shape.outline is :drawn(:dot(_, radius)) { radius } else { 0 }
   radius + (shape.width + 1) / 2
 }
 
@@ -79,7 +80,7 @@ pub proof fn curves_do_no_harm(
   require stays_in(shape, slice)
   require gone >= 0, left >= 0, gone + left > 0
 
-  claim if shape.outline is :curve(start, bends, _) and 0 <= index < bends.size {
+  claim if shape.outline is :drawn(:curve(start, bends, _)) and 0 <= index < bends.size {
     from = if index == 0 { start } else { bends[index - 1].end }
     (corner, end) = (bends[index].corner, bends[index].end)
     along_x = left * left * from.0 + 2 * gone * left * corner.0 + gone * gone * end.0
@@ -91,7 +92,7 @@ pub proof fn curves_do_no_harm(
     }
   }
 
-  if shape.outline is :curve(start, bends, _) and 0 <= index < bends.size {
+  if shape.outline is :drawn(:curve(start, bends, _)) and 0 <= index < bends.size {
     from = if index == 0 { start } else { bends[index - 1].end }
     fills_do_no_harm(
       shape,

@@ -1,19 +1,10 @@
 // Flat shapes, which a canvas and an SVG file can both draw.
+import ../rules/curves { Pair, PenPath, is_halfway, pen_path }
 import ../rules/drawing { Ink, Stroke }
-import ../rules/fit { Length }
-
-pub type Pair = (Length, Length)
-
-// A quadratic curve, which goes on from the one before. It heads for `corner`, and turns to `end`.
-pub data Bend { corner: Pair, end: Pair }
 
 // The maker's ink is kept as numbers, so that claims can say where it goes. The disc's own
 // ornaments are written straight in SVG's notation.
-pub type Outline =
-  | blank
-  | dot(center: Pair, radius: Int)
-  | curve(start: Pair, bends: List<Bend>, is_closed: Bool)
-  | ornament(path: Text)
+pub type Outline = drawn(PenPath) | ornament(path: Text)
 
 pub data Shape { outline: Outline, fill: Literal? = none, stroke: Literal? = none, width: Int = 0 }
 
@@ -23,9 +14,9 @@ pub data Layer { angle: Int = 0, shapes: List<Shape> }
 // The outline in SVG's notation.
 pub fn Shape.path(self) -> Text {
   match @outline {
-    :blank => ""
-    :dot((x, y), radius) => circle(radius, x: x, y: y)
-    :curve(start, bends, is_closed) => {
+    :drawn(:blank) => ""
+    :drawn(:dot((x, y), radius)) => circle(radius, x: x, y: y)
+    :drawn(:curve(start, bends, is_closed)) => {
       var path = "M{start.0} {start.1}"
       for bend in bends {
         path.add("Q{bend.corner.0} {bend.corner.1} {bend.end.0} {bend.end.1}")
@@ -52,15 +43,17 @@ pub fn inked(points: [Pair], ink: Ink, width: Int, is_filled: Bool) -> Shape {
   claim never panics
   claim result.traces(points, ink, width, is_filled)
 
-  first = points.first() else return Shape { outline: :blank }
-
-  // Some browsers leave out a line that has no length, so a dot is a circle.
-  if points.all(point => point == first) {
-    Shape { outline: :dot(first, width / 2), fill: ink.color }
-  } else if is_filled {
-    Shape { outline: closed_curve(points), fill: ink.color, stroke: Ink.soot.color, width }
-  } else {
-    Shape { outline: open_curve(points), stroke: ink.color, width }
+  path = pen_path(points, width, is_filled)
+  match path {
+    :blank => Shape { outline: :drawn(path) }
+    :dot(_, _) => Shape { outline: :drawn(path), fill: ink.color }
+    :curve(_, _, true) => Shape {
+      outline: :drawn(path),
+      fill: ink.color,
+      stroke: Ink.soot.color,
+      width,
+    }
+    :curve(_, _, false) => Shape { outline: :drawn(path), stroke: ink.color, width }
   }
 }
 
@@ -69,14 +62,14 @@ pub fn inked(points: [Pair], ink: Ink, width: Int, is_filled: Bool) -> Shape {
 pub spec fn Shape.traces(self, points: [Pair], ink: Ink, width: Int, is_filled: Bool) -> Bool {
   last = points.size - 1
   match @outline {
-    :blank => points.size == 0
-    :dot(center, radius) => points.size > 0
+    :drawn(:blank) => points.size == 0
+    :drawn(:dot(center, radius)) => points.size > 0
       and points.all(point => point == center)
       and radius == width / 2
       and @fill == some(ink.color)
       and @stroke is none
       and @width == 0
-    :curve(start, bends, is_closed) => bends.size == points.size > 0
+    :drawn(:curve(start, bends, is_closed)) => bends.size == points.size > 0
       and (every i in 0..=last { bends[i].corner == points[i] })
       and (every i in 0..last { is_halfway(bends[i].end, points[i], points[i + 1]) })
       and is_closed == is_filled
@@ -96,24 +89,22 @@ pub spec fn Shape.traces(self, points: [Pair], ink: Ink, width: Int, is_filled: 
   }
 }
 
-// Half a unit may be lost in rounding.
-pub spec fn is_halfway(middle: Pair, a: Pair, b: Pair) -> Bool {
-  middle.0 == (a.0 + b.0) / 2 and middle.1 == (a.1 + b.1) / 2
-}
-
 // Soot to lay behind an inked shape, which reaches `margin` further all round. It needs no fill,
 // since the shape's own would hide it.
 pub fn Shape.border(self, margin: Int) -> Shape {
   claim result.surrounds(self, margin)
 
   match @outline {
-    :blank => Shape { outline: :blank }
-    :dot(center, radius) => Shape { outline: :dot(center, radius + margin), fill: Ink.soot.color }
+    :drawn(:blank) => Shape { outline: :drawn(:blank) }
+    :drawn(:dot(center, radius)) => Shape {
+      outline: :drawn(:dot(center, radius + margin)),
+      fill: Ink.soot.color,
+    }
 
     // A loop is left open where its ends meet. Chromium leaves a hole in the middle of a closed one
     // that's smaller than its pen, and the round ends cover that.
-    :curve(start, bends, _) => Shape {
-      outline: :curve(start, bends, false),
+    :drawn(:curve(start, bends, _)) => Shape {
+      outline: :drawn(:curve(start, bends, false)),
       stroke: Ink.soot.color,
       width: @width + 2 * margin,
     }
@@ -126,14 +117,14 @@ pub fn Shape.border(self, margin: Int) -> Shape {
 pub spec fn Shape.surrounds(self, inner: Shape, margin: Int) -> Bool {
   soot = some(Ink.soot.color)
   match inner.outline {
-    :blank => @outline is :blank
-    :dot(center, radius) => @outline is :dot(own_center, own_radius)
+    :drawn(:blank) => @outline is :drawn(:blank)
+    :drawn(:dot(center, radius)) => @outline is :drawn(:dot(own_center, own_radius))
       and own_center == center
       and own_radius - radius == margin
       and @fill == soot
       and @stroke is none
       and @width == 0
-    :curve(start, bends, _) => @outline is :curve(own_start, own_bends, _)
+    :drawn(:curve(start, bends, _)) => @outline is :drawn(:curve(own_start, own_bends, _))
       and own_start == start
       and own_bends == bends
       and @width - inner.width == 2 * margin
@@ -141,22 +132,6 @@ pub spec fn Shape.surrounds(self, inner: Shape, margin: Int) -> Bool {
       and @fill is none
     :ornament(_) => false
   }
-}
-
-// These curves smooth a line by cutting its corners. They never swing outside its points, as a
-// curve through them would, so a stroke that has been fitted to its slice stays there.
-fn open_curve(points: [Pair]) -> Outline {
-  bends = List.filled_by(points.size, i => bend(points[i], points[min(i + 1, points.size - 1)]))
-  :curve(points[0], bends, false)
-}
-
-fn closed_curve(points: [Pair]) -> Outline {
-  bends = List.filled_by(points.size, i => bend(points[i], points.get(i + 1) else points[0]))
-  :curve(bends[points.size - 1].end, bends, true)
-}
-
-fn bend(corner: Pair, next: Pair) -> Bend {
-  Bend { corner, end: ((corner.0 + next.0) / 2, (corner.1 + next.1) / 2) }
 }
 
 const turn: List<Pair> = [(0, 0), (8, 0), (8, 8)]

@@ -1,26 +1,41 @@
-// Follows the curves that the pad draws, so that their ink can be measured.
-import ../picture/shapes { Bend, Pair }
+// The path that a pen takes by a stroke's points. It's both what is drawn and what is measured.
+import ./fit { Length }
 
-pub type Place = (F64, F64)
+pub type Pair = (Length, Length)
 
-pub fn place(pair: Pair) -> Place { (F64(pair.0), F64(pair.1)) }
+// A quadratic curve, which goes on from the one before. It heads for `corner`, and turns to `end`.
+pub data Bend { corner: Pair, end: Pair }
 
-// Cuts a curve into straight lines, which stay within a quarter of a unit of it.
-pub fn straightened(start: Pair, bends: [Bend]) -> List<Place> {
-  var line: List<Place> = [place(start)]
-  for bend in bends {
-    (from, corner, end) = (line[line.size - 1], place(bend.corner), place(bend.end))
-    sharpness = (from.0 - 2.0 * corner.0 + end.0).abs() + (from.1 - 2.0 * corner.1 + end.1).abs()
-    cuts = sharpness.sqrt().to_int_clamped()
-    for cut in 0..=cuts {
-      share = (F64(cut) + 1.0) / (F64(cuts) + 1.0)
-      line.push(between(between(from, corner, share), between(corner, end, share), share))
-    }
-  }
+pub type PenPath =
+  | blank
+  | dot(center: Pair, radius: Int)
+  | curve(start: Pair, bends: List<Bend>, is_closed: Bool)
 
-  line
+pub fn pen_path(points: [Pair], width: Int, is_closed: Bool) -> PenPath {
+  first = points.first() else return :blank
+
+  // Some browsers leave out a line that has no length, so a dot is a circle.
+  if points.all(point => point == first) { return :dot(first, width / 2) }
+  if is_closed { closed_curve(points) } else { open_curve(points) }
 }
 
-pub fn between(from: Place, to: Place, share: F64) -> Place {
-  (from.0 + share * (to.0 - from.0), from.1 + share * (to.1 - from.1))
+// These curves smooth a line by cutting its corners. They never swing outside its points, as a
+// curve through them would, so a stroke that has been fitted to its slice stays there.
+fn open_curve(points: [Pair]) -> PenPath {
+  bends = List.filled_by(points.size, i => bend(points[i], points[min(i + 1, points.size - 1)]))
+  :curve(points[0], bends, false)
+}
+
+fn closed_curve(points: [Pair]) -> PenPath {
+  bends = List.filled_by(points.size, i => bend(points[i], points.get(i + 1) else points[0]))
+  :curve(bends[points.size - 1].end, bends, true)
+}
+
+fn bend(corner: Pair, next: Pair) -> Bend {
+  Bend { corner, end: ((corner.0 + next.0) / 2, (corner.1 + next.1) / 2) }
+}
+
+// Half a unit may be lost in rounding.
+pub spec fn is_halfway(middle: Pair, a: Pair, b: Pair) -> Bool {
+  middle.0 == (a.0 + b.0) / 2 and middle.1 == (a.1 + b.1) / 2
 }

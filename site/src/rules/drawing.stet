@@ -1,6 +1,5 @@
 // What the maker draws. Coordinates are those of the drawing pad, from its center, with y down.
 import json { Json }
-import ./curves { Place }
 
 pub const pad_width = 600
 pub const pad_height = 400
@@ -33,6 +32,13 @@ pub data Point is Json { x: Coordinate, y: Coordinate }
 pub data Stroke is Json { ink: Ink, width: PenWidth, is_filled: Bool, points: List<Point> }
 
 pub type Drawing = List<Stroke>
+
+// A place on the pad or off it, which needn't be a whole point.
+pub type Place = (F64, F64)
+
+pub fn between(from: Place, to: Place, share: F64) -> Place {
+  (from.0 + share * (to.0 - from.0), from.1 + share * (to.1 - from.1))
+}
 
 pub fn Point.nearest(x: F64, y: F64) -> Point {
   Point {

@@ -1,7 +1,6 @@
 // Tells one leg from several, by the ink that the pad shows below its dashed line.
-import ../picture/shapes { Shape }
-import ./curves { Place, between, place, straightened }
-import ./drawing { Stroke }
+import ./drawing { Place, Stroke, between }
+import ./footprint { Footprint }
 
 // Whatever is drawn below this line on the pad counts as legs.
 pub const hip_line = 40
@@ -16,8 +15,8 @@ type Span { left: F64, right: F64 }
 pub fn is_one_leg(drawing: [Stroke]) -> Bool {
   var spans = List<Span>(), left = F64.infinity(), right = -F64.infinity()
   for stroke in drawing {
-    if stroke.points.all(point => 2 * (hip_line - point.y) >= stroke.width) { continue }
-    for span in spans_below(shapes.of_stroke(stroke)) {
+    if is_above_hips(stroke) { continue }
+    for span in spans_below(Footprint.of(stroke)) {
       left = min(left, span.left)
       right = max(right, span.right)
       if right - left >= several_width { return false }
@@ -35,18 +34,17 @@ pub fn is_one_leg(drawing: [Stroke]) -> Bool {
   not spans.is_empty()
 }
 
-// A fill adds nothing, since some of its outline is always straight below it.
-fn spans_below(shape: Shape) -> List<Span> {
-  (line, radius): (List<Place>, F64) = match shape.outline {
-    :blank => return []
-    :dot(center, size) => ([place(center), place(center)], F64(size))
-    :curve(start, bends, _) => (straightened(start, bends), F64(shape.width) / 2.0)
-    :ornament(_) => panic("a stroke isn't an ornament")
-  }
+// A curve never swings outside its points, and its ink reaches half of the pen's width. So a stroke
+// whose points are all that far above the line has no ink below it, and needn't be measured.
+fn is_above_hips(stroke: Stroke) -> Bool {
+  stroke.points.all(point => F64(point.y) + F64(stroke.width) / 2.0 <= F64(hip_line))
+}
 
+// A fill adds nothing, since some of its outline is always straight below it.
+fn spans_below(ink: Footprint) -> List<Span> {
   var spans = List<Span>()
-  for i in 1..line.size {
-    if span_below(line[i - 1], line[i], radius) is some(span) { spans.push(span) }
+  for i in 1..ink.line.size {
+    if span_below(ink.line[i - 1], ink.line[i], ink.radius) is some(span) { spans.push(span) }
   }
 
   spans

@@ -1,8 +1,7 @@
-// Finds the stroke that's under the pointer. It goes by the shapes that the pad draws, since their
-// curves can be far from the straight lines between a stroke's points.
-import ../picture/shapes { Shape }
-import ./curves { Place, place, straightened }
-import ./drawing { Point, Stroke }
+// Finds the stroke that's under the pointer. It goes by the ink that the pad shows, since a curve
+// can be far from the straight lines between a stroke's points.
+import ./drawing { Place, Point, Stroke }
+import ./footprint { Footprint }
 
 // A near miss can be this far from the ink.
 const slack = 5.0
@@ -16,9 +15,9 @@ pub fn pick(drawing: [Stroke], point: Point) -> Int? {
   var near: Int? = none, near_and_thin: Int? = none
   for i, stroke in reverse drawing {
     if is_far_off(stroke, point) { continue }
-    shape = shapes.of_stroke(stroke)
-    gap = gap_to(shape, point.place())
-    is_thin = stroke.width <= thin_width and shape.outline is not :curve(_, _, true)
+    ink = Footprint.of(stroke)
+    gap = gap_to(ink, point.place())
+    is_thin = stroke.width <= thin_width and not ink.is_filled
     if gap <= 0.0 {
       return if is_thin { i } else { near_and_thin else i }
     }
@@ -39,23 +38,15 @@ fn is_far_off(stroke: Stroke, point: Point) -> Bool {
     or stroke.points.all(it => F64(point.y - it.y) > reach)
 }
 
-// How far a place is from a shape's ink. It's zero or less on the ink.
-fn gap_to(shape: Shape, at: Place) -> F64 {
-  match shape.outline {
-    :blank => F64.infinity()
-    :dot(center, radius) => distance_to_line(at, place(center), place(center)) - F64(radius)
-    :curve(start, bends, is_closed) => {
-      line = straightened(start, bends)
-      var nearest = F64.infinity(), windings = 0
-      for i in 1..line.size {
-        nearest = min(nearest, distance_to_line(at, line[i - 1], line[i]))
-        windings += crossing(at, line[i - 1], line[i])
-      }
-
-      if is_closed and windings != 0 { 0.0 } else { nearest - F64(shape.width) / 2.0 }
-    }
-    :ornament(_) => panic("a stroke isn't an ornament")
+// How far a place is from a stroke's ink. It's zero or less on the ink.
+fn gap_to(ink: Footprint, at: Place) -> F64 {
+  var nearest = F64.infinity(), windings = 0
+  for i in 1..ink.line.size {
+    nearest = min(nearest, distance_to_line(at, ink.line[i - 1], ink.line[i]))
+    windings += crossing(at, ink.line[i - 1], ink.line[i])
   }
+
+  if ink.is_filled and windings != 0 { 0.0 } else { nearest - ink.radius }
 }
 
 fn distance_to_line(at: Place, from: Place, to: Place) -> F64 {

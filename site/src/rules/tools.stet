@@ -1,7 +1,6 @@
 // What a tool does to a drawing as it's moved over the pad.
-import ./curves { Place, between }
 import ./disc { RingChange }
-import ./drawing { Drawing, Ink, PenWidth, Point, Stroke, pad_height, pad_width }
+import ./drawing { Drawing, Ink, PenWidth, Place, Point, Stroke, between, pad_height, pad_width }
 import ./picking { pick }
 
 pub type Tool = pen | shape | paint | eraser
