@@ -7,17 +7,17 @@ import { stopSpinning } from "./support/workshop.mjs"
 test("strokes outlast a browser that's killed", () =>
   withBrowser(async (browser) => {
     let tab = await browser.start()
-    const pieces = "document.querySelectorAll('.lane.selected .portrait path').length"
-    const before = await tab.run(pieces)
+    const strokes = "document.querySelectorAll('.lane.selected .portrait path').length"
+    const before = await tab.run(strokes)
     for (let dot = 1; dot <= 3; dot++) {
       await tab.click(".pad canvas", dot / 10, 0.1)
-      await tab.expect(pieces, before + dot)
+      await tab.expect(strokes, before + dot)
     }
 
     await browser.pause(2000)
     await browser.kill()
     tab = await browser.start()
-    await tab.expect(pieces, before + 3)
+    await tab.expect(strokes, before + 3)
   }))
 
 // A browser whose graphics are reset gives each canvas back blank, with this event.

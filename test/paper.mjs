@@ -23,7 +23,7 @@ function checkSheets(pages, [paperWidth, paperHeight], [, pieces, sheets, width,
   assert.ok(pages.every((page) => page.hasWords))
   if (sheets > pieces) assert.deepEqual(pages.at(-1).pictures, [])
 
-  // A piece has 4 mm all round it for its marks.
+  // A piece has 4 mm all round it for its crosses.
   const wanted = [width, height].map((length) => length + (pieces > 1 ? 8 : 0))
   for (const { pictures, bars } of pages.slice(0, pieces)) {
     assert.equal(pictures.length, 1)

@@ -15,12 +15,12 @@ data Probe { at: Place, color: Text }
 // Downloads the file, and picks up to eight places of each color. They're all just clear of an
 // edge, where a small shift or a wrong pen shows.
 fn probe_download(tab: BrowserTab) -> List<Probe> {
-  pieces = read_svg(download_svg(tab).text())
+  paths = read_svg(download_svg(tab).text())
   var probes = List<Probe>()
   for i in 0..12_000 {
     // These steps scatter the places evenly, and in no order.
     at = Place.polar(89.5 * (F64(i) * 0.7548777).floor_mod(1.0).sqrt(), F64(i) * 205.14251)
-    found = sample(pieces, at)
+    found = sample(paths, at)
     if 0.25 < found.clearance < 0.45 and probes.count(probe => probe.color == found.color) < 8 {
       probes.push(Probe { at, color: found.color })
     }

@@ -5,10 +5,10 @@ import ./animals/stable
 import ./looking {
   color_on_pad, download_svg, draw, has_poles, mirror, open_sharp, open_still, paper, pixel,
 }
-import ./picture/ruler { Piece, Place, read_svg, sample }
+import ./picture/ruler { Place, SvgPath, read_svg, sample }
 import ./picture/svg { svg_file }
 import ./rules/layout { DiscSize, SlotWidth }
-import ./rules/sketches { first_disc_with, still_with_border, upright }
+import ./rules/sketches { first_disc_with, still_with_border, upright_dash }
 
 with test_tabs
 
@@ -68,10 +68,10 @@ test "it's the same while the disc spins" {
 
 // The mean of the file's colors along an arc, as red, green, blue and opacity. The file is
 // reversed.
-fn mean_color(pieces: [Piece], radius: F64, degrees: F64, sweep: F64) -> List<F64> {
+fn mean_color(paths: [SvgPath], radius: F64, degrees: F64, sweep: F64) -> List<F64> {
   var sums = List.filled(4, 0.0)
   for i in 0..100 {
-    color = sample(pieces, Place.polar(radius, sweep * (F64(i) - 49.5) / 100.0 - degrees)).color
+    color = sample(paths, Place.polar(radius, sweep * (F64(i) - 49.5) / 100.0 - degrees)).color
     if color == "clear" { continue }
     rgb = color[1..].parse_digits(16) else panic("that isn't a color")
     for j, level in [rgb >> 16, (rgb >> 8) % 256, rgb % 256, 255] { sums[j] += F64(level) / 100.0 }
@@ -87,8 +87,7 @@ test "a flash is the file's face, averaged over the angle for which the file's s
   tab = open_sharp(disc)
   tab.click("Real blur")
   tab.click("Next flash")
-  (pieces, rim, width) =
-    (read_svg(svg_file(disc)), F64(cut.0) / 2.0, tab.bounding_box(mirror).width)
+  (paths, rim, width) = (read_svg(svg_file(disc)), F64(cut.0) / 2.0, tab.bounding_box(mirror).width)
   dots = tab.attribute(mirror, "width")?.to_int() else panic("the canvas has no size")
   sweep = F64(cut.1) / (rim - 5.5) * 180.0 / pi
 
@@ -100,14 +99,14 @@ test "a flash is the file's face, averaged over the angle for which the file's s
       ((F64(i * 755 % dots) + 0.5) / F64(dots), (F64(i * 571 % (dots - 1)) + 0.5) / F64(dots))
     at = Place { x: (2.0 * x - 1.0) * rim, y: (2.0 * y - 1.0) * rim }
     (radius, degrees) = (at.radius(), at.degrees() - 30.0)
-    if sample(pieces, Place.polar(radius, -degrees)).clearance > 0.9 { continue }
+    if sample(paths, Place.polar(radius, -degrees)).clearance > 0.9 { continue }
 
     // Near the center the smear is under five pixels long, and a pixel's own width would count.
     if sweep.to_radians() * radius / rim * F64(dots) / 2.0 < 5.0 { continue }
-    wanted = mean_color(pieces, radius, degrees, sweep)
-    if distance(wanted, mean_color(pieces, radius, degrees, 0.0)) < 40.0
+    wanted = mean_color(paths, radius, degrees, sweep)
+    if distance(wanted, mean_color(paths, radius, degrees, 0.0)) < 40.0
         or [-rim / 400.0, rim / 400.0].any(
-          off => distance(wanted, mean_color(pieces, radius + off, degrees, sweep)) > 8.0
+          off => distance(wanted, mean_color(paths, radius + off, degrees, sweep)) > 8.0
         ) {
       continue
     }
@@ -136,7 +135,7 @@ fn is_mix(found: TestColor, scarlet: F64, soot: F64, sky: F64) -> Bool {
 
 test "a border is blurred with the rest" {
   set_time_limit(120s)
-  tab = open_sharp(still_with_border(:sky, [upright(:scarlet)]))
+  tab = open_sharp(still_with_border(:sky, [upright_dash(:scarlet)]))
   (x, y) = pixel(tab, mirror, 66.5, 0.0)
   for switch in ["Border", "Real blur"] { tab.click(switch) }
   expect is_mix(tab.color_at(mirror, x, y), 0.34, 0.0, 0.66)

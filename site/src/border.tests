@@ -4,7 +4,7 @@ import test_tabs { BrowserTab, css, wait }
 import ./animals/stable
 import ./looking {
   color_on_disc, color_on_pad, copies, download_svg, draw, has_color, has_poles, mirror, open_file,
-  open_sharp, open_still, paper, patches, pieces, saved_disc, slide,
+  open_sharp, open_still, paper, patches, saved_disc, slide, stroke_count,
 }
 import ./picture/ruler { Place }
 import ./picture/svg { svg_file }
@@ -72,7 +72,7 @@ test "the pad and the small pictures don't show it, and Paint and Erase don't pi
 
   // The dash reaches 7 units from its line, a near miss 12, and the border would reach 17.
   expect color_on_pad(tab, 0, -4) == "scarlet" and color_on_pad(tab, 0, -14) == "sky"
-  expect pieces(tab) == 1
+  expect stroke_count(tab) == 1
   tab.click("Leaf")
   for tool in ["Paint", "Erase"] {
     tab.click(tool)
@@ -141,12 +141,12 @@ test "two tabs keep each other's borders" {
   expect borders(first) == [true, true, false] and borders(second) == borders(first)
 }
 
-test "a file from before there were borders has none, and gives the same SVG" {
-  before = json.encode(stable.first_disc()).replace(`,"has_border":false`, "")
-  expect not before.contains("border")
+test "a file with no word of borders has none, and gives the same SVG" {
+  file = json.encode(stable.first_disc()).replace(`,"has_border":false`, "")
+  expect not file.contains("border")
   tab = open_still()
   tab.click("Border")
-  open_file(tab, before)
+  open_file(tab, file)
   tab.click("Replace it")
   expect not tab.is_checked("Border")
   expect download_svg(tab).text() == svg_file(stable.first_disc())

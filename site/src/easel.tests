@@ -1,6 +1,6 @@
 import test_tabs { BrowserTab, css }
 import ./looking {
-  color_on_disc, color_on_pad, copies, draw, has_poles, mirror, open_still, pieces, slide,
+  color_on_disc, color_on_pad, copies, draw, has_poles, mirror, open_still, stroke_count, slide,
 }
 
 with test_tabs
@@ -99,7 +99,7 @@ test "Clear keeps a name that the maker gave, and Swap for brings the carved ani
   tab.click("Undo")
   tab.type("Name", "Dobbin")
   tab.click("Clear")
-  expect pieces(tab) == 0 and tab.texts(css(".selected strong")) == ["Dobbin"]
+  expect stroke_count(tab) == 0 and tab.texts(css(".selected strong")) == ["Dobbin"]
   expect tab.value("Name") == "Dobbin"
   tab.click("Swap for Hare")
   expect tab.texts(css(".selected strong")) == ["Hare"]

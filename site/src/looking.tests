@@ -132,8 +132,8 @@ pub fn slide(tab: BrowserTab, slider: Str, to: Int) {
 // The number of copies that's lit in each lane.
 pub fn copies(tab: BrowserTab) -> List<Text> { tab.texts(css(".notches .chosen")) }
 
-// How many pieces the selected ring's drawing has.
-pub fn pieces(tab: BrowserTab) -> Int { tab.count(css(".lane.selected .portrait path")) }
+// How many strokes the selected ring's drawing has.
+pub fn stroke_count(tab: BrowserTab) -> Int { tab.count(css(".lane.selected .portrait path")) }
 
 // The pixel for a point in the pad's own coordinates.
 pub fn pad_pixel(tab: BrowserTab, x: Int, y: Int) -> (F64, F64) {

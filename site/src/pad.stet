@@ -4,7 +4,7 @@ import ./cursor { Cursor }
 import ./picture/canvas
 import ./picture/pad { paint_pad }
 import ./pointer { PointerArea, Share }
-import ./rules/drawing { Place, pad_height, pad_width }
+import ./rules/drawing { PadPlace, pad_height, pad_width }
 import ./rules/engraving { ring_slice }
 import ./rules/tools { ToolUse }
 import ./state/gesture { Holder }
@@ -31,14 +31,14 @@ pub view Pad() {
     if @pen is some(pen) { paint_pad(pen, @width, @ring, @slice) }
   }
 
-  fn put_down(holder: Holder, at: Place) {
+  fn put_down(holder: Holder, at: PadPlace) {
     gesture.begin(holder)
     drawing = selection.ring.animal.drawing
     @tool_use = ToolUse.begin(toolbox.tool, toolbox.ink, toolbox.nib, drawing, at)
     show()
   }
 
-  fn follow(path: [Place]) {
+  fn follow(path: [PadPlace]) {
     if edit @tool_use is some(tool_use) {
       for at in path { tool_use.move_to(at) }
     }
@@ -66,4 +66,4 @@ pub view Pad() {
   </div>
 }
 
-fn on_pad(at: Share) -> Place { (at.across * F64(pad_width), at.down * F64(pad_height)) }
+fn on_pad(at: Share) -> PadPlace { (at.across * F64(pad_width), at.down * F64(pad_height)) }

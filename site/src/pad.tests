@@ -103,7 +103,7 @@ test "an interrupted touch leaves no mark" {
   expect color_on_pad(tab, 220, 100) == "sky" and tab.is_disabled("Undo")
 }
 
-test "Paint recolors the piece that's pressed, and the eraser uncovers what's under it" {
+test "Paint recolors the stroke that's pressed, and the eraser uncovers what's under it" {
   tab = open_still()
   tab.click("Paint")
   tab.click("Leaf")

@@ -1,7 +1,7 @@
 import test_tabs { BrowserTab, css, wait }
 import ./looking {
-  copies, downloaded_disc, draw, has_poles, open_file, open_still, paper, pieces, point_on_pad,
-  saved_disc, slide, store_disc,
+  copies, downloaded_disc, draw, has_poles, open_file, open_still, paper, point_on_pad, saved_disc,
+  slide, store_disc, stroke_count,
 }
 import ./rules/disc { Animal, Ring }
 import ./rules/sketches { carved }
@@ -30,14 +30,14 @@ test "Start over asks, and a disc that's saved first can be opened after a reloa
   tab.click("Start over")
   expect is_asking(tab)
   tab.press("escape")
-  expect not is_asking(tab) and pieces(tab) == 21
+  expect not is_asking(tab) and stroke_count(tab) == 21
   tab.click("Start over")
   tab.click("Save it first")
   expect downloaded_disc(tab).rings[0].animal.drawing.size == 21
   expect saved_disc(tab) == stable.first_disc()
   tab.reload()
   open_file(tab, tab.downloads()[0].body)
-  expect not is_asking(tab) and pieces(tab) == 21
+  expect not is_asking(tab) and stroke_count(tab) == 21
 }
 
 test "a disc that was saved is replaced without a question, until it's changed" {
@@ -45,22 +45,22 @@ test "a disc that was saved is replaced without a question, until it's changed" 
   tab = open_with_dot()
   tab.click("Save to a file")
   tab.click("Start over")
-  expect not is_asking(tab) and pieces(tab) == 20
+  expect not is_asking(tab) and stroke_count(tab) == 20
   tab.click("Undo")
   draw(tab, [(220, 0)])
   open_file(tab, tab.downloads()[0].body)
-  expect is_asking(tab) and pieces(tab) == 22
+  expect is_asking(tab) and stroke_count(tab) == 22
   tab.click("Replace it")
-  expect pieces(tab) == 21 and tab.downloads().size == 1
+  expect stroke_count(tab) == 21 and tab.downloads().size == 1
   tab.click("Undo")
-  expect pieces(tab) == 22
+  expect stroke_count(tab) == 22
 }
 
 test "a file that's refused gets its notice, and no question" {
   tab = open_with_dot()
   open_file(tab, "hello")
   expect tab.is_visible("That file isn't a disc that was saved here.")
-  expect not is_asking(tab) and pieces(tab) == 21
+  expect not is_asking(tab) and stroke_count(tab) == 21
 }
 
 test "keeping the disc leaves it, Undo and Redo as they were, and it's asked about again" {
@@ -75,11 +75,11 @@ test "keeping the disc leaves it, Undo and Redo as they were, and it's asked abo
     // The page's shortcuts don't work behind the question.
     tab.press("ctrl+z")
     if uses_escape { tab.press("escape") } else { tab.click("Keep it") }
-    expect not is_asking(tab) and pieces(tab) == 21 and tab.downloads().is_empty()
+    expect not is_asking(tab) and stroke_count(tab) == 21 and tab.downloads().is_empty()
   }
 
   tab.click("Redo")
-  expect pieces(tab) == 22 and tab.is_disabled("Redo")
+  expect stroke_count(tab) == 22 and tab.is_disabled("Redo")
   for _ in 0..2 { tab.click("Undo") }
   expect tab.is_disabled("Undo") and saved_disc(tab) == stable.first_disc()
 }
@@ -91,10 +91,10 @@ test "a disc that was opened is safe, in place of the one that was saved before 
   tab.click("Save it first")
   expect copies(tab) == ["8"]
   tab.click("Start over")
-  expect not is_asking(tab) and pieces(tab) == 20
+  expect not is_asking(tab) and stroke_count(tab) == 20
   for _ in 0..2 { tab.click("Undo") }
   tab.click("Start over")
-  expect is_asking(tab) and pieces(tab) == 21
+  expect is_asking(tab) and stroke_count(tab) == 21
 }
 
 type Effort = printing | a_reload | another_tab | a_later_file
@@ -117,7 +117,7 @@ test "printing doesn't make a disc safe, and only this tab's last file since a r
   }
 
   tab.click("Start over")
-  expect is_asking(tab) and pieces(tab) == 21
+  expect is_asking(tab) and stroke_count(tab) == 21
 }
 
 test "work that's still in hand is asked about, and is in the file" {
@@ -127,7 +127,7 @@ test "work that's still in hand is asked about, and is in the file" {
   tab.press_in("Start over", "enter")
   tab.pointer_up()
   tab.click("Save it first")
-  expect downloaded_disc(tab).rings[0].animal.drawing.size == 21 and pieces(tab) == 20
+  expect downloaded_disc(tab).rings[0].animal.drawing.size == 21 and stroke_count(tab) == 20
 }
 
 test "the file has the very disc that's replaced, whatever another tab does meanwhile" {
@@ -175,7 +175,7 @@ test "work that the browser had no room for is asked about, and is in the file" 
   draw(tab, [(220, 100)])
   tab.click("Start over")
   tab.click("Save it first")
-  expect downloaded_disc(tab).rings[0].animal.drawing.size == 21 and pieces(tab) == 20
+  expect downloaded_disc(tab).rings[0].animal.drawing.size == 21 and stroke_count(tab) == 20
 }
 
 test "the question fits a phone" {

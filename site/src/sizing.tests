@@ -80,29 +80,29 @@ test "a disc of another size isn't the first disc, so Start over asks" {
   expect tab.value("Size") == "240"
 }
 
-const old_disc = `{"slots":8,"rings":[{"tint":"sky","animal":{"name":"Dobbin"}}]}`
+const unsized_disc = `{"slots":8,"rings":[{"tint":"sky","animal":{"name":"Dobbin"}}]}`
 
-test "a file brings its own size and width, and an old one brings 180 and 3" {
+test "a file brings its own size and width, and one that gives neither brings 180 and 3" {
   tab = open_still()
   tab.type("Size", "350 mm")
   tab.type("Slot width", "4.5 mm")
   tab.click("Save to a file")
-  open_file(tab, old_disc)
+  open_file(tab, unsized_disc)
   expect chosen(tab) == ["180", "3.0"] and tab.is_visible("Edit Dobbin")
   open_file(tab, tab.downloads()[0].text())
   expect chosen(tab) == ["350", "4.5"]
 }
 
-test "so does a disc that the browser kept from then" {
+test "so does a disc that the browser kept without them" {
   tab = open_still()
-  tab.store(each(:unsent, :local), "disc", old_disc)
+  tab.store(each(:unsent, :local), "disc", unsized_disc)
   tab.reload()
   expect chosen(tab) == ["180", "3.0"] and tab.is_visible("Edit Dobbin")
 }
 
 test "a file with a size or a width that isn't offered is refused, and the disc stays" {
   tab = open_still()
-  open_file(tab, `{` + each(`"size":185,`, `"size":360,`, `"slot_width":0.5,`) + old_disc[1..])
+  open_file(tab, `{` + each(`"size":185,`, `"size":360,`, `"slot_width":0.5,`) + unsized_disc[1..])
   expect tab.is_visible("That file isn't a disc that was saved here.")
   expect saved_disc(tab) == stable.first_disc() and tab.is_disabled("Undo")
 }

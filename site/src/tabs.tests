@@ -51,7 +51,7 @@ test "both tabs' work is kept, as if they had taken turns" {
     save_elsewhere(tab, first_disc_with([change]))
     end(tab, work)
 
-    // The eraser gives up, since its pieces may have changed places.
+    // The eraser gives up, since its strokes may have changed places.
     kept = if work == :erasing { stable.first_disc() } else { alone }
     expect saved_disc(tab) == changed(kept, [change])
   }

@@ -3,16 +3,16 @@ import ../animals/stable
 import ../rules/disc { Animal, Disc, Ring, Tint }
 import ../rules/drawing { Ink, Stroke }
 import ../rules/layout { DiscSize }
-import ../rules/sketches { Sketch, changed, dash, first_disc_with, still_with_border, upright }
-import ./ruler { Piece, Place, read_svg, sample }
+import ../rules/sketches { Sketch, changed, dash, first_disc_with, still_with_border, upright_dash }
+import ./ruler { Place, SvgPath, read_svg, sample }
 import ./svg { svg_file }
 
-fn printed(disc: Disc, size: DiscSize = 180) -> List<Piece> {
+fn printed(disc: Disc, size: DiscSize = 180) -> List<SvgPath> {
   read_svg(svg_file(changed(disc, [:size(size)])))
 }
 
 // The ink or the tint at a place in the slice whose center line is at this angle.
-fn color_at(file: [Piece], across: F64, out: F64, degrees: F64 = 0.0) -> Text {
+fn color_at(file: [SvgPath], across: F64, out: F64, degrees: F64 = 0.0) -> Text {
   color =
     sample(file, Place.polar(across.hypot(out), degrees + across.atan2(out).to_degrees())).color
   ink = Ink.all.first_where(it => it.color == color)?.name
@@ -21,7 +21,7 @@ fn color_at(file: [Piece], across: F64, out: F64, degrees: F64 = 0.0) -> Text {
 
 // The colors on a straight way from a place, and the millimeters at which each gives way to the
 // next, as in "scarlet 0.41 soot". `way` is a step of a millimeter, across and out.
-fn walk(file: [Piece], out: F64, way: (F64, F64), length: F64, degrees: F64 = 0.0) -> Text {
+fn walk(file: [SvgPath], out: F64, way: (F64, F64), length: F64, degrees: F64 = 0.0) -> Text {
   near = file.filter(it => it.gap(Place.polar(out, degrees)) < length)
   var last = color_at(near, 0.0, out, degrees: degrees), found = copy last
   for step in 0..(length * 100.0).to_int_clamped() {
@@ -68,7 +68,7 @@ test "a border grows and shrinks with the disc, and not with its ring" {
 }
 
 test "where two strokes cross, there's soot only round the outside" {
-  file = printed(still_with_border(:sky, [dash(), upright(:leaf)]))
+  file = printed(still_with_border(:sky, [dash(), upright_dash(:leaf)]))
   for side in [-1.0, 1.0] {
     expect walk(file, 66.5, (side, 0.0), 4.5) == "leaf 0.41 scarlet 3.31 soot 3.91 sky"
     expect color_at(file, 0.7 * side, 67.2) == "soot"
@@ -102,11 +102,11 @@ fn expect_bordered(animal: Animal, size: DiscSize) {
   })
 
   expect inks.size == 8 * strokes
-  for i, piece in inks {
+  for i, path in inks {
     own = inks[i / strokes * strokes..(i / strokes + 1) * strokes]
     for j in 0..4 {
-      from = piece.line[(7 * i + 13 * j) % piece.line.size]
-      step = Place.polar(piece.half_width + scale * (0.2 * F64(j) + 0.05), F64(97 * i + 131 * j))
+      from = path.line[(7 * i + 13 * j) % path.line.size]
+      step = Place.polar(path.half_width + scale * (0.2 * F64(j) + 0.05), F64(97 * i + 131 * j))
       at = Place { x: from.x + step.x, y: from.y + step.y }
       gap = own.map(it => it.gap(at)).min() else panic("a copy has a stroke")
       found = sample(file, at).color

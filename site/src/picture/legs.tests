@@ -5,7 +5,7 @@ import ../animals/stable
 import ../rules/disc { Change, Disc }
 import ../rules/drawing { Ink, Stroke }
 import ../rules/sketches { changed, first_disc_with, line }
-import ./ruler { Piece, read_svg }
+import ./ruler { SvgPath, read_svg }
 import ./svg { svg_file }
 
 fn leg(x: fn(Int) -> Int) -> Stroke {
@@ -21,30 +21,30 @@ fn in_place_of_horse(drawing: [Stroke]) -> Disc {
 }
 
 // The scarlet lines of the outer ring, copy by copy.
-fn printed(drawing: [Stroke]) -> List<Piece> {
+fn scarlet_lines(drawing: [Stroke]) -> List<SvgPath> {
   read_svg(svg_file(in_place_of_horse(drawing)))
-    .filter(piece => piece.stroke == Ink.scarlet.color and piece.middle.radius() > 56.0)
+    .filter(path => path.stroke == Ink.scarlet.color and path.middle.radius() > 56.0)
 }
 
 // It's rounded to a tenth of a millimeter.
-fn length(piece: Piece) -> F64 {
+fn length(path: SvgPath) -> F64 {
   var total = 0.0
-  for i in 1..piece.line.size { total += piece.line[i - 1].distance(piece.line[i]) }
+  for i in 1..path.line.size { total += path.line[i - 1].distance(path.line[i]) }
   total.round_to(1)
 }
 
 test "a leg that trembles or waves is as long as a straight one, in every copy" {
-  copies = printed([each(leg(_ => 0), leg(tremble), leg(wave))])
+  copies = scarlet_lines([each(leg(_ => 0), leg(tremble), leg(wave))])
   expect copies.size == 13
-  for piece in copies { expect 6.4 <= length(piece) <= 8.9 }
+  for path in copies { expect 6.4 <= length(path) <= 8.9 }
 }
 
 test "its foot keeps its length, and stays on its end" {
   foot = line(List.filled_by(7, i => (6 * i, 168)), ink: :scarlet, width: 14)
-  pieces = printed([leg(tremble), foot])
-  expect pieces.size == 26
+  paths = scarlet_lines([leg(tremble), foot])
+  expect paths.size == 26
   for i in 0..26 by 2 {
-    (shin, sole) = (pieces[i], pieces[i + 1])
+    (shin, sole) = (paths[i], paths[i + 1])
     expect 1.9 <= length(sole) <= 2.3
 
     // They were drawn a unit apart, and rounding may add another.
@@ -54,7 +54,7 @@ test "its foot keeps its length, and stays on its end" {
 
 fn fingerprint(disc: Disc) -> Text { codec.hex(sha256(svg_file(disc).bytes))[..16] }
 
-test "two legs with a gap between them give the file that they always did" {
+test "two legs with a gap between them give the file whose hash is recorded here" {
   expect fingerprint(in_place_of_horse([leg(_ => -20), leg(_ => 20)])) == "3df42ead66e9c70e"
 }
 

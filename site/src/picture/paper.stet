@@ -1,4 +1,4 @@
-// The picture on one sheet of a printout: a piece of the disc, and its marks.
+// The picture on one sheet of a printout: a piece of the disc, and its crosses.
 import browser
 import ../rules/disc { Disc }
 import ../rules/pieces { Piece }
@@ -14,8 +14,8 @@ pub fn paint_piece(pen: CanvasRenderingContext2D, disc: Disc, piece: Piece, dots
   pen.scale(1, F64(height * frame.width()) / F64(width * frame.height()))
   pen.translate(-(frame.left + frame.right) / 2, -(frame.top + frame.bottom) / 2)
   pen.fill_style = "black"
-  for mark in piece.marks(disc.size) {
-    pen.fill_rect(mark.left, mark.top, mark.width(), mark.height())
+  for box in piece.crosses(disc.size) {
+    pen.fill_rect(box.left, box.top, box.width(), box.height())
   }
 
   picture = piece.picture(disc.size)

@@ -16,7 +16,7 @@ pub fn Place.degrees(self) -> F64 { @x.atan2(-@y).to_degrees() }
 pub fn Place.distance(self, other: Place) -> F64 { (@x - other.x).hypot(@y - other.y) }
 
 // One path, with its curves cut into short straight lines. It's all within `size` of `middle`.
-pub data Piece {
+pub data SvgPath {
   line: List<Place>,
   fill: Text?,
   stroke: Text?,
@@ -35,15 +35,15 @@ type Frame {
   join: Text = "miter",
 }
 
-// The pieces are listed from the back to the front.
-pub fn read_svg(file: Str) -> List<Piece> {
-  var frames = List<Frame>(), pieces = List<Piece>()
+// The paths are listed from the back to the front.
+pub fn read_svg(file: Str) -> List<SvgPath> {
+  var frames = List<Frame>(), paths = List<SvgPath>()
   for token in html.tokens(file) {
     match token {
       :start(tag) if tag.name == "svg" => frames.push(whole_sheet(tag))
       :start(tag) if tag.name == "g" => frames.push(group(tag, frames[frames.size - 1]))
       :start(tag) if tag.name == "path" and tag.is_self_closing => {
-        if piece(tag, frames[frames.size - 1]) is some(found) { pieces.push(found) }
+        if read_path(tag, frames[frames.size - 1]) is some(found) { paths.push(found) }
       }
       :end(name) if name == (if frames.size == 1 { "svg" } else { "g" }) => _ = frames.pop()
       :text(text) if text.is_blank() => continue
@@ -52,7 +52,7 @@ pub fn read_svg(file: Str) -> List<Piece> {
   }
 
   if not frames.is_empty() { panic("an element is left open") }
-  pieces
+  paths
 }
 
 fn whole_sheet(tag: Tag) -> Frame {
@@ -76,7 +76,7 @@ fn group(tag: Tag, take frame: Frame) -> Frame {
   Frame { ..frame, turn: frame.turn + frame.flip * number(degrees).to_radians() }
 }
 
-fn piece(tag: Tag, frame: Frame) -> Piece? {
+fn read_path(tag: Tag, frame: Frame) -> SvgPath? {
   allow_only(tag, ["d", "fill", "stroke", "stroke-width"])
   if frame.cap != "round" or frame.join != "round" {
     panic("a pen that isn't round reaches further")
@@ -98,7 +98,7 @@ fn piece(tag: Tag, frame: Frame) -> Piece? {
 
   var size = 0.0
   for at in line { size = max(size, at.distance(middle) + half_width) }
-  Piece { fill: paint(value(tag, "fill")), stroke, half_width, middle, size, line }
+  SvgPath { fill: paint(value(tag, "fill")), stroke, half_width, middle, size, line }
 }
 
 fn trace(path: Str) -> List<Place> {
@@ -160,30 +160,30 @@ fn numbers(text: Str) -> List<F64> { text.words().list().map(number) }
 // The color at a place, or "clear", and how many millimeters it is from the nearest edge, up to 1.
 pub data Sample { color: Text, clearance: F64 }
 
-pub fn sample(pieces: [Piece], at: Place) -> Sample {
+pub fn sample(paths: [SvgPath], at: Place) -> Sample {
   var clearance = 1.0
-  for piece in reverse pieces {
-    if at.distance(piece.middle) > piece.size + 1.0 { continue }
-    (distance, is_enclosed) = piece.locate(at)
-    clearance = min(clearance, (distance - piece.half_width).abs())
-    if piece.stroke is some(color) and distance < piece.half_width {
+  for path in reverse paths {
+    if at.distance(path.middle) > path.size + 1.0 { continue }
+    (distance, is_enclosed) = path.locate(at)
+    clearance = min(clearance, (distance - path.half_width).abs())
+    if path.stroke is some(color) and distance < path.half_width {
       return Sample { color, clearance }
     }
 
-    if piece.fill is some(color) and is_enclosed { return Sample { color, clearance } }
+    if path.fill is some(color) and is_enclosed { return Sample { color, clearance } }
   }
 
   Sample { color: "clear", clearance }
 }
 
-// How far a place is outside a piece's ink, or inside it if that's negative.
-pub fn Piece.gap(self, at: Place) -> F64 {
+// How far a place is outside a path's ink, or inside it if that's negative.
+pub fn SvgPath.gap(self, at: Place) -> F64 {
   (distance, is_enclosed) = @locate(at)
   (if is_enclosed and @fill is not none { -distance } else { distance }) - @half_width
 }
 
 // How far a place is from the line, and whether the line winds round it.
-fn Piece.locate(self, at: Place) -> (F64, Bool) {
+fn SvgPath.locate(self, at: Place) -> (F64, Bool) {
   var nearest = F64.infinity(), windings = 0
   for i in 1..@line.size {
     (from, to) = (@line[i - 1], @line[i])
@@ -198,7 +198,7 @@ fn Piece.locate(self, at: Place) -> (F64, Bool) {
 }
 
 test "the ruler reads a quarter of a pie, turned and then mirrored" {
-  pieces = read_svg(
+  paths = read_svg(
     "<svg xmlns='http://www.w3.org/2000/svg' width='40mm' height='40mm' viewBox='-200 -200 400 400'>"
       + "<g transform='scale(-1 1)' stroke-linecap='round' stroke-linejoin='round'>"
       + "<g transform='rotate(90)'>"
@@ -206,8 +206,8 @@ test "the ruler reads a quarter of a pie, turned and then mirrored" {
       + "</g></g></svg>"
   )
 
-  expect [8.9, 9.1, 10.9, 11.1].map(out => sample(pieces, Place.polar(out, 225.0)).color)
+  expect [8.9, 9.1, 10.9, 11.1].map(out => sample(paths, Place.polar(out, 225.0)).color)
     == ["red", "tan", "tan", "clear"]
-  expect sample(pieces, Place.polar(8.5, 225.0)).clearance.is_near(0.5, 0.01)
-  expect sample(pieces, Place.polar(5.0, each(45.0, 135.0, 315.0))).color == "clear"
+  expect sample(paths, Place.polar(8.5, 225.0)).clearance.is_near(0.5, 0.01)
+  expect sample(paths, Place.polar(5.0, each(45.0, 135.0, 315.0))).color == "clear"
 }

@@ -9,7 +9,7 @@ import ../rules/drift { Drift, Slots, max_slots, min_slots }
 import ../rules/layout { DiscSize, RingCount, SlotWidth, slot_widths }
 import ../rules/motion { Motion }
 import ../rules/sketches { Sketch, carved, disc_of, first_disc_with, line }
-import ./ruler { Piece, Place, read_svg, sample }
+import ./ruler { Place, SvgPath, read_svg, sample }
 
 // The edges of a 180 mm disc's rings, from the rim inward, for each number of rings.
 const edges: List<List<F64>> = [
@@ -29,7 +29,7 @@ fn edges_of(disc: Disc, index: Int) -> (F64, F64) {
 const ring_inks: List<Ink> = [:leaf, :peacock, :blush, :chestnut]
 
 // The disc's file, with each ring's animal repainted in that ring's ink.
-fn read_repainted(take disc: Disc) -> List<Piece> {
+fn read_repainted(take disc: Disc) -> List<SvgPath> {
   for index, ring in copy disc.rings {
     every_stroke = List.filled_by(ring.animal.drawing.size, i => i)
     disc.apply(:ring(ring.tint, :paint(every_stroke, ring_inks[index])))
@@ -38,29 +38,29 @@ fn read_repainted(take disc: Disc) -> List<Piece> {
   read_svg(svg_file(disc))
 }
 
-fn in_ink(pieces: [Piece], ink: Ink) -> List<Piece> {
-  pieces.filter(piece => (piece.fill else piece.stroke) == ink.color)
+fn in_ink(paths: [SvgPath], ink: Ink) -> List<SvgPath> {
+  paths.filter(path => (path.fill else path.stroke) == ink.color)
 }
 
 // Every copy is there, and its ink and its border stay in its own slice of its own ring. A
 // micrometer is allowed for the rounding of the file's angles.
 fn expect_clear(disc: Disc) {
-  pieces = read_repainted(disc)
+  paths = read_repainted(disc)
   for index, ring in disc.rings {
     (outer, inner) = edges_of(disc, index)
     (copies, strokes) =
       (disc.copies(ring), ring.animal.drawing.count(it => not it.points.is_empty()))
-    drawn = in_ink(pieces, ring_inks[index])
+    drawn = in_ink(paths, ring_inks[index])
     expect drawn.size == copies * strokes
-    borders = in_ink(pieces, :soot).filter(piece => inner < piece.middle.radius() < outer)
+    borders = in_ink(paths, :soot).filter(path => inner < path.middle.radius() < outer)
     expect borders.size == if ring.has_border { drawn.size } else { 0 }
-    for i, piece in drawn + borders {
+    for i, path in drawn + borders {
       center_line = 360.0 * F64(i / strokes) / F64(copies)
-      for at in piece.line {
-        expect inner - 0.001 <= at.radius() - piece.half_width
-        expect at.radius() + piece.half_width <= outer + 0.001
+      for at in path.line {
+        expect inner - 0.001 <= at.radius() - path.half_width
+        expect at.radius() + path.half_width <= outer + 0.001
         aside = ((at.degrees() - center_line + 180.0).floor_mod(360.0) - 180.0).abs().to_radians()
-        expect aside + (piece.half_width / at.radius()).asin() < pi / F64(copies)
+        expect aside + (path.half_width / at.radius()).asin() < pi / F64(copies)
       }
     }
   }
@@ -98,10 +98,10 @@ test "nor does any carved animal" {
 
 test "a line and a dot have their real sizes, and are reversed" {
   drawing = [line([(-100, 50), (100, 50)], width: 30), line([(100, -50)], width: 20)]
-  pieces = in_ink(read_repainted(disc_of(Animal { drawing }, 1, 12, 0)), :leaf)
+  paths = in_ink(read_repainted(disc_of(Animal { drawing }, 1, 12, 0)), :leaf)
 
   // A lone ring's middle is 62.5 mm out, and a unit of the pad is 0.08 mm on it.
-  (bar, dot) = (pieces[0], pieces[1])
+  (bar, dot) = (paths[0], paths[1])
   expect bar.half_width.is_near(1.2, 1e-6) and bar.fill is none
   expect bar.line[0].distance(Place { x: 8.0, y: -58.5 }) < 1e-6
   expect bar.line[bar.line.size - 1].distance(Place { x: -8.0, y: -58.5 }) < 1e-6
@@ -121,16 +121,16 @@ test "a drawing that's too tall fills its ring's height, at the size that the no
 test "each ring's paper runs from edge to edge, and no ornament covers its animals" {
   rings = each(1, 2, 3, 4)
   disc = disc_of(Animal { drawing: [line([(0, 0)])] }, rings, 9, 0, size: each(120, 180, 350))
-  pieces = read_repainted(disc)
+  paths = read_repainted(disc)
   for index in 0..rings {
     (outer, inner) = edges_of(disc, index)
     gilt = 0.4 * (F64(disc.size) / 2.0 - 13.0) / 77.0
     for copy_angle in 0..360 by 40 {
       degrees = F64(copy_angle)
-      expect sample(pieces, Place.polar((inner + outer) / 2.0, degrees)).color
+      expect sample(paths, Place.polar((inner + outer) / 2.0, degrees)).color
         == ring_inks[index].color
       for radius in [inner + 0.05, outer - gilt - 0.05] {
-        expect sample(pieces, Place.polar(radius, degrees)).color == Tint.all[index].color
+        expect sample(paths, Place.polar(radius, degrees)).color == Tint.all[index].color
       }
     }
   }
@@ -140,20 +140,20 @@ test "any number of slots are evenly spaced, as wide as was chosen and 11 mm dee
   slots = each(min_slots..=max_slots)
   cut: (DiscSize, SlotWidth) = each((180, 3), (120, 6), (300, 3), (350, 1), (190, 4.5))
   (rim, half) = (F64(cut.0) / 2.0, F64(cut.1) / 2.0)
-  pieces = read_svg(svg_file(disc_of(Animal {}, 1, slots, 0, size: cut.0, slot_width: cut.1)))
-  expect pieces[0].line.all(at => rim - 11.001 <= at.radius() <= rim + 0.001)
+  paths = read_svg(svg_file(disc_of(Animal {}, 1, slots, 0, size: cut.0, slot_width: cut.1)))
+  expect paths[0].line.all(at => rim - 11.001 <= at.radius() <= rim + 0.001)
   for slot in 0..slots {
     degrees = 360.0 * F64(slot) / F64(slots)
     for depth in [10.95, 8.0, 6.5, 5.0, 0.2] {
       out = rim - depth
       for across in [-half - 0.05, -half + 0.05, 0.0, half - 0.05, half + 0.05] {
         at = Place.polar(out.hypot(across), degrees + across.atan2(out).to_degrees())
-        expect (sample(pieces, at).color == "clear") == (across.abs() < half)
+        expect (sample(paths, at).color == "clear") == (across.abs() < half)
       }
     }
 
-    expect sample(pieces, Place.polar(rim - 11.05, degrees)).color != "clear"
-    expect sample(pieces, Place.polar(rim - 0.1, degrees + 180.0 / F64(slots))).color != "clear"
+    expect sample(paths, Place.polar(rim - 11.05, degrees)).color != "clear"
+    expect sample(paths, Place.polar(rim - 0.1, degrees + 180.0 / F64(slots))).color != "clear"
   }
 }
 
@@ -173,7 +173,7 @@ test "the figures are those of the slots in the file, at every size and width" {
 
 // Where each ring's paper begins, and then the hub's, to a tenth of a millimeter.
 fn measured_edges(disc: Disc) -> List<Text> {
-  plates = read_svg(svg_file(disc)).filter(piece => piece.stroke == "#c99a3c")
+  plates = read_svg(svg_file(disc)).filter(path => path.stroke == "#c99a3c")
   plates[..=disc.rings.size].map(plate => (plate.middle.radius() + plate.half_width).to_fixed(1))
 }
 
@@ -190,9 +190,9 @@ test "so do four rings on the smallest disc, which still hold their animals" {
 }
 
 test "the poles and the hub keep their proportions too" {
-  pieces = read_svg(svg_file(first_disc_with([:size(350)])))
-  [.., boss, dot] = pieces else panic("the file is empty")
-  pole = in_ink(pieces, :gold).first_where(it => it.fill is none) else panic("there's no pole")
+  paths = read_svg(svg_file(first_disc_with([:size(350)])))
+  [.., boss, dot] = paths else panic("the file is empty")
+  pole = in_ink(paths, :gold).first_where(it => it.fill is none) else panic("there's no pole")
 
   // Each is 162 / 77 of what it is at 180 mm.
   expect (2.0 * pole.half_width).is_near(1.6, 0.005)
@@ -200,16 +200,16 @@ test "the poles and the hub keep their proportions too" {
   expect dot.middle.radius().is_near(1.47, 0.005)
 }
 
-test "the first disc's file is just what it was before there was a choice of size" {
+test "the first disc gives the file whose hash is recorded here" {
   expect codec.hex(sha256(svg_file(stable.first_disc()).bytes))
     == "a2ab62446f853c29c2df8877554341d99c79ea7fe07173f74a9b2bdffe3111a6"
 }
 
 test "the dot for the pin is at the very center" {
-  pieces = read_svg(svg_file(stable.first_disc()))
+  paths = read_svg(svg_file(stable.first_disc()))
   for degrees in [0.0, 120.0, 240.0] {
-    expect sample(pieces, Place.polar(0.65, degrees)).color == Ink.soot.color
-    expect sample(pieces, Place.polar(0.75, degrees)).color == Ink.gold.color
+    expect sample(paths, Place.polar(0.65, degrees)).color == Ink.soot.color
+    expect sample(paths, Place.polar(0.75, degrees)).color == Ink.gold.color
   }
 }
 

@@ -27,8 +27,8 @@ pub data Ring is Json {
   has_border: Bool = false,
 }
 
-// The rings are listed from the rim inward. A disc that was saved before there was a choice of size
-// or slot width gets the defaults.
+// The rings are listed from the rim inward. A saved disc that gives no size or slot width gets the
+// defaults.
 pub type Disc {
   pub readonly size: DiscSize = 180,
   pub readonly slot_width: SlotWidth = 3,

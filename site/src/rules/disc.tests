@@ -56,7 +56,7 @@ test "a file gives the size and the slots' width in millimeters, or else they're
   expect read_with("") is some(Disc { size: 180, slot_width: 3, .. })
 }
 
-test "a ring from before there were borders has none" {
+test "a ring that's saved with no word of a border has none" {
   expect read_with("")?.rings[0].has_border == false
 }
 

@@ -28,15 +28,15 @@ pub Ink is Json
 
 pub data Point is Json { x: Coordinate, y: Coordinate }
 
-// A filled stroke is closed, painted with its ink and outlined in soot, like a carved piece.
+// A filled stroke is closed, painted with its ink and outlined in soot, like a carving.
 pub data Stroke is Json { ink: Ink, width: PenWidth, is_filled: Bool, points: List<Point> }
 
 pub type Drawing = List<Stroke>
 
 // A place on the pad or off it, which needn't be a whole point.
-pub type Place = (F64, F64)
+pub type PadPlace = (F64, F64)
 
-pub fn between(from: Place, to: Place, share: F64) -> Place {
+pub fn between(from: PadPlace, to: PadPlace, share: F64) -> PadPlace {
   (from.0 + share * (to.0 - from.0), from.1 + share * (to.1 - from.1))
 }
 
@@ -47,7 +47,7 @@ pub fn Point.nearest(x: F64, y: F64) -> Point {
   }
 }
 
-pub fn Point.place(self) -> Place { (F64(@x), F64(@y)) }
+pub fn Point.place(self) -> PadPlace { (F64(@x), F64(@y)) }
 
 pub fn Point.distance(self, other: Point) -> F64 { F64(other.x - @x).hypot(F64(other.y - @y)) }
 

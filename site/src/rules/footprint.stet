@@ -1,10 +1,10 @@
 // Where a stroke's ink lies on the pad, in a form that can be measured.
 import ./curves { Bend, Pair, pen_path }
-import ./drawing { Place, Stroke, between }
+import ./drawing { PadPlace, Stroke, between }
 
 // The ink covers every place within `radius` of the straight lines that join these places, and all
 // that they go round if it's filled. A dot is a line of no length, and is never filled.
-pub data Footprint { line: List<Place>, radius: F64, is_filled: Bool = false }
+pub data Footprint { line: List<PadPlace>, radius: F64, is_filled: Bool = false }
 
 pub fn Footprint.of(stroke: Stroke) -> Footprint {
   points: List<Pair> = stroke.points.map(point => (point.x, point.y))
@@ -20,8 +20,8 @@ pub fn Footprint.of(stroke: Stroke) -> Footprint {
 }
 
 // Cuts a curve into straight lines, which stay within a quarter of a unit of it.
-fn straightened(start: Pair, bends: [Bend]) -> List<Place> {
-  var line: List<Place> = [place(start)]
+fn straightened(start: Pair, bends: [Bend]) -> List<PadPlace> {
+  var line: List<PadPlace> = [place(start)]
   for bend in bends {
     (from, corner, end) = (line[line.size - 1], place(bend.corner), place(bend.end))
     sharpness = (from.0 - 2.0 * corner.0 + end.0).abs() + (from.1 - 2.0 * corner.1 + end.1).abs()
@@ -35,4 +35,4 @@ fn straightened(start: Pair, bends: [Bend]) -> List<Place> {
   line
 }
 
-fn place(pair: Pair) -> Place { (F64(pair.0), F64(pair.1)) }
+fn place(pair: Pair) -> PadPlace { (F64(pair.0), F64(pair.1)) }

@@ -1,5 +1,5 @@
 // Tells one leg from several, by the ink that the pad shows below its dashed line.
-import ./drawing { Place, Stroke, between }
+import ./drawing { PadPlace, Stroke, between }
 import ./footprint { Footprint }
 
 // Whatever is drawn below this line on the pad counts as legs.
@@ -51,7 +51,7 @@ fn spans_below(ink: Footprint) -> List<Span> {
 }
 
 // The ink of a straight line reaches furthest at a round end, or where a side crosses the hip line.
-fn span_below(from: Place, to: Place, radius: F64) -> Span? {
+fn span_below(from: PadPlace, to: PadPlace, radius: F64) -> Span? {
   hip = F64(hip_line)
   var xs = List<F64>()
   for (x, y) in [from, to] {

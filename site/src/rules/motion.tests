@@ -60,18 +60,19 @@ fn spread_swings(drawing: [Stroke]) -> List<List<(Int, Int)>> {
   swings(drawing + [line([(-200, 40), (200, 40)])]).map(pose => pose[..pose.size - 2].list())
 }
 
-// The ticket's rule, found by dabbing the pen along every line, and noting which tenths of a unit
-// get ink below the dashed line. `extra` makes each dab that much larger.
+// Whether the ink below the dashed line is less than 60 wide, with no upright gap in it. That's
+// found by dabbing the pen along every line, and noting which tenths of a unit get ink. `extra`
+// makes each dab that much larger.
 fn looks_like_one_leg(drawing: [Stroke], extra: F64) -> Bool {
   var inked = List.filled(2000, false)
-  for piece in measure(drawing) {
-    for i in 1..piece.line.size {
-      (from, to) = (piece.line[i - 1], piece.line[i])
+  for path in measure(drawing) {
+    for i in 1..path.line.size {
+      (from, to) = (path.line[i - 1], path.line[i])
       dabs = (10.0 * from.distance(to)).to_int_clamped() + 1
       for dab in 0..=dabs {
         along = F64(dab) / F64(dabs)
         (x, y) = (from.x + along * (to.x - from.x), from.y + along * (to.y - from.y))
-        (radius, above) = (max(piece.half_width + extra, 0.0), max(40.0 - y, 0.0))
+        (radius, above) = (max(path.half_width + extra, 0.0), max(40.0 - y, 0.0))
         if above >= radius { continue }
         half = (radius * radius - above * above).sqrt()
         (left, right) = (10.0 * (x - half) + 1000.0, 10.0 * (x + half) + 1000.0)

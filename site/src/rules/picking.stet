@@ -1,6 +1,6 @@
 // Finds the stroke that's under the pointer. It goes by the ink that the pad shows, since a curve
 // can be far from the straight lines between a stroke's points.
-import ./drawing { Place, Point, Stroke }
+import ./drawing { PadPlace, Point, Stroke }
 import ./footprint { Footprint }
 
 // A near miss can be this far from the ink.
@@ -10,7 +10,7 @@ const slack = 5.0
 const thin_width = 14
 
 // The position of the stroke that shows at a point. A near miss counts on bare paper, and for a
-// thin line that lies over a wider piece.
+// thin line that lies over a wider stroke.
 pub fn pick(drawing: [Stroke], point: Point) -> Int? {
   var near: Int? = none, near_and_thin: Int? = none
   for i, stroke in reverse drawing {
@@ -39,7 +39,7 @@ fn is_far_off(stroke: Stroke, point: Point) -> Bool {
 }
 
 // How far a place is from a stroke's ink. It's zero or less on the ink.
-fn gap_to(ink: Footprint, at: Place) -> F64 {
+fn gap_to(ink: Footprint, at: PadPlace) -> F64 {
   var nearest = F64.infinity(), windings = 0
   for i in 1..ink.line.size {
     nearest = min(nearest, distance_to_line(at, ink.line[i - 1], ink.line[i]))
@@ -49,14 +49,14 @@ fn gap_to(ink: Footprint, at: Place) -> F64 {
   if ink.is_filled and windings != 0 { 0.0 } else { nearest - ink.radius }
 }
 
-fn distance_to_line(at: Place, from: Place, to: Place) -> F64 {
+fn distance_to_line(at: PadPlace, from: PadPlace, to: PadPlace) -> F64 {
   (dx, dy, x, y) = (to.0 - from.0, to.1 - from.1, at.0 - from.0, at.1 - from.1)
   share = if from == to { 0.0 } else { ((x * dx + y * dy) / (dx * dx + dy * dy)).clamp(0.0, 1.0) }
   (x - share * dx).hypot(y - share * dy)
 }
 
 // This is 1 if the line passes downward on the place's right, and -1 if it passes upward there.
-fn crossing(at: Place, from: Place, to: Place) -> Int {
+fn crossing(at: PadPlace, from: PadPlace, to: PadPlace) -> Int {
   side = (to.0 - from.0) * (at.1 - from.1) - (to.1 - from.1) * (at.0 - from.0)
   if from.1 <= at.1 < to.1 and side > 0.0 { return 1 }
   if to.1 <= at.1 < from.1 and side < 0.0 { -1 } else { 0 }

@@ -13,16 +13,16 @@ fn is_hard_to_hit(stroke: Stroke) -> Bool {
 }
 
 fn expect_true_picks(drawing: [Stroke], reach: Int, step: Int) {
-  pieces = measure(drawing)
+  paths = measure(drawing)
   for x in -reach..=reach by step {
     for y in -reach..=reach by step {
-      gaps = pieces.map(piece => piece.gap(ruler.Place { x: F64(x), y: F64(y) }))
+      gaps = paths.map(path => path.gap(ruler.Place { x: F64(x), y: F64(y) }))
       picked = pick(drawing, Point { x, y }) else {
         expect gaps.all(gap => gap > 5.0 - doubt)
         continue
       }
 
-      // The press was on that piece or near it, and no piece above it has ink there.
+      // The press was on that stroke or near it, and no stroke above it has ink there.
       expect gaps[picked] < 5.0 + doubt
       expect gaps[picked + 1..].all(gap => gap > -doubt)
 
@@ -35,7 +35,7 @@ fn expect_true_picks(drawing: [Stroke], reach: Int, step: Int) {
   }
 }
 
-test "a press picks the piece that shows there, on every carved animal" {
+test "a press picks the stroke that shows there, on every carved animal" {
   expect_true_picks(stable.animals[each(0..stable.animals.size)].drawing, 300, 7)
 }
 

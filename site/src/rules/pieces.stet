@@ -5,8 +5,8 @@ import ./layout { DiscSize, disc_radius, millimeter }
 // How far a piece runs past a center line that divides it from a neighbor.
 const overrun = 5 * millimeter
 
-// The room that's left all round a piece for its marks.
-const border = 4 * millimeter
+// The room that's left all round a piece for its crosses.
+const cross_room = 4 * millimeter
 
 pub data Box { left: Int, top: Int, right: Int, bottom: Int }
 
@@ -66,9 +66,9 @@ pub fn Piece.picture(self, size: DiscSize) -> Box {
   }
 }
 
-// The picture, with room for any marks.
+// The picture, with room for any crosses.
 pub fn Piece.frame(self, size: DiscSize) -> Box {
-  (box, room) = (@picture(size), if self == :whole { 0 } else { border })
+  (box, room) = (@picture(size), if self == :whole { 0 } else { cross_room })
   Box {
     left: box.left - room,
     top: box.top - room,
@@ -77,27 +77,27 @@ pub fn Piece.frame(self, size: DiscSize) -> Box {
   }
 }
 
-// The ink of a piece's marks. There's a cross beyond each end of a line that's to be cut, and a cut
-// through its middle leaves half of it, to be lined up with the other half of the neighbor's.
-pub fn Piece.marks(self, size: DiscSize) -> List<Box> {
+// The ink of a piece's crosses, two boxes to each. There's one beyond each end of a line that's to
+// be cut, and a cut through its middle leaves half of it, to be lined up with the neighbor's.
+pub fn Piece.crosses(self, size: DiscSize) -> List<Box> {
   // They're all printed, and none is on the picture.
-  claim every mark in result {
-    every x in mark.left..=mark.right {
-      every y in mark.top..=mark.bottom { @frame(size).has(x, y) and not @picture(size).has(x, y) }
+  claim every box in result {
+    every x in box.left..=box.right {
+      every y in box.top..=box.bottom { @frame(size).has(x, y) and not @picture(size).has(x, y) }
     }
   }
 
-  (box, out) = (@picture(size), border / 2)
-  var marks = List<Box>()
+  (picture, out) = (@picture(size), cross_room / 2)
+  var boxes = List<Box>()
   if @across != 0 {
-    marks += cross(0, box.top - out, 4000, 1500) + cross(0, box.bottom + out, 4000, 1500)
+    boxes += cross(0, picture.top - out, 4000, 1500) + cross(0, picture.bottom + out, 4000, 1500)
   }
 
   if @down != 0 {
-    marks += cross(box.left - out, 0, 1500, 4000) + cross(box.right + out, 0, 1500, 4000)
+    boxes += cross(picture.left - out, 0, 1500, 4000) + cross(picture.right + out, 0, 1500, 4000)
   }
 
-  marks
+  boxes
 }
 
 // Its lines are a fifth of a millimeter thick.
@@ -125,22 +125,22 @@ pub proof fn pieces_make_the_disc(size: DiscSize, x: Int, y: Int) {
   // Nothing shows twice, except the very line of a cut.
   claim x == 0 or y == 0 or pieces(size).count(piece => piece.shows(x, y)) == 1
 
-  // No mark shows.
+  // No cross shows.
   claim every piece in pieces(size) {
-    every mark in piece.marks(size) { not (piece.shows(x, y) and mark.has(x, y)) }
+    every box in piece.crosses(size) { not (piece.shows(x, y) and box.has(x, y)) }
   }
 }
 
 // Two neighbors have the same two crosses on the line between them, so that lining those up puts
 // both pieces in their places.
-pub proof fn neighbors_share_their_marks(size: DiscSize, one: Piece, other: Piece) {
+pub proof fn neighbors_share_their_crosses(size: DiscSize, one: Piece, other: Piece) {
   claim if one.across * other.across == -1 and one.down == other.down {
-    shared = one.marks(size).filter(mark => mark.left == -mark.right)
-    shared.size == 4 and shared.all(mark => other.marks(size).has(mark))
+    shared = one.crosses(size).filter(box => box.left == -box.right)
+    shared.size == 4 and shared.all(box => other.crosses(size).has(box))
   }
 
   claim if one.down * other.down == -1 and one.across == other.across {
-    shared = one.marks(size).filter(mark => mark.top == -mark.bottom)
-    shared.size == 4 and shared.all(mark => other.marks(size).has(mark))
+    shared = one.crosses(size).filter(box => box.top == -box.bottom)
+    shared.size == 4 and shared.all(box => other.crosses(size).has(box))
   }
 }

@@ -1,6 +1,6 @@
 // Small drawings and discs for the other tests.
 import ../animals/stable
-import ../picture/ruler { Piece, read_svg }
+import ../picture/ruler { SvgPath, read_svg }
 import ../picture/shapes
 import ./disc { Animal, Change, Disc, Ring, Tint }
 import ./drawing { Ink, PenWidth, Point, Stroke }
@@ -12,12 +12,12 @@ pub fn line(points: [(Int, Int)], ink: Ink = :soot, width: PenWidth = 10) -> Str
 }
 
 pub fn dash() -> Stroke { line([(-50, 0), (50, 0)], ink: :scarlet, width: 14) }
-pub fn upright(ink: Ink) -> Stroke { line([(0, -50), (0, 50)], ink: ink, width: 14) }
+pub fn upright_dash(ink: Ink) -> Stroke { line([(0, -50), (0, 50)], ink: ink, width: 14) }
 
 pub fn pairs(stroke: Stroke) -> List<(Int, Int)> { stroke.points.map(p => (Int(p.x), Int(p.y))) }
 
 // A drawing's ink, as the ruler reads it. A unit of the pad becomes a millimeter.
-pub fn measure(drawing: [Stroke]) -> List<Piece> {
+pub fn measure(drawing: [Stroke]) -> List<SvgPath> {
   var file = "<svg xmlns='http://www.w3.org/2000/svg' width='2mm' height='2mm' viewBox='-1 -1 2 2'>"
   file.add("<g stroke-linecap='round' stroke-linejoin='round'>")
   for shape in drawing.map(shapes.of_stroke) {

@@ -36,13 +36,13 @@ test "a quick swipe catches the lines between the pointer's reports" {
   expect use(:paint, fence, [(-200, 0), (200, 0)]) == :paint([0, 2], :gold)
 }
 
-test "a piece is picked where it shows, and not where a corner was rounded off the one above" {
+test "a stroke is picked where it shows, and not where a corner was rounded off the one above" {
   back = Stroke { ..line(corners.flat_map(it => [it, it])), is_filled: true }
   rounded = Stroke { ..line(corners), is_filled: true }
   expect use(:eraser, [back, rounded], [(90, 90)]) == :erase([0])
 }
 
-test "so is a piece that shows just beside another" {
+test "so is a stroke that shows just beside another" {
   stripes = [line([(-50, 0), (50, 0)], width: 6), line([(-50, 6), (50, 6)], width: 6)]
   expect use(:eraser, stripes, [(0, 0)]) == :erase([0])
 }

@@ -1,7 +1,7 @@
 import test_tabs { BrowserTab, open_blank_tab, wait }
 import ../animals/stable
 import ../looking {
-  color_on_pad, copies, drag, draw, open_still, pieces, point_on_pad, saved_disc, slide,
+  color_on_pad, copies, drag, draw, open_still, point_on_pad, saved_disc, slide, stroke_count,
 }
 
 with test_tabs
@@ -122,12 +122,12 @@ test "a name that's still being typed outlasts a reload" {
 
 test "a stroke outlasts a reload with the pen still down" {
   tab = open_still()
-  expect pieces(tab) == 20
+  expect stroke_count(tab) == 20
   point_on_pad(tab, 220, 0)
   tab.pointer_down()
   point_on_pad(tab, 220, 120)
   tab.reload()
-  expect pieces(tab) == 21 and color_on_pad(tab, 220, 100) == "scarlet"
+  expect stroke_count(tab) == 21 and color_on_pad(tab, 220, 100) == "scarlet"
 }
 
 test "Undo goes back 200 steps" {
