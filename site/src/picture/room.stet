@@ -1,25 +1,23 @@
 // Where a shape's ink can go: not only round its points, but along its curves and in its fill.
-// As in the picture, y is down, so the slice at the top of the disc has negative ones.
+// `curves_do_no_harm` and `fills_do_no_harm` prove that it never touches a slot, another ring or a
+// neighbor. As in the picture, y is down, so the slice at the top has negative ones.
 import ../rules/circles {
   distance_scales, distances_add, is_within, nearer_is_within, wider_is_within,
 }
 import ../rules/curves { Pair, is_halfway }
 import ../rules/fit { Reach, RingSlice, Spot }
+import ../rules/layout { slot_bottom, slot_margin }
 import ./shapes { Shape }
 
-// Whether every point that steers a shape has room round it for the ink.
-pub spec fn stays_in(shape: Shape, slice: RingSlice) -> Bool {
-  every point: Pair {
-    if is_anchor(shape, point) { has_room(slice, point.0, point.1, spread(shape), 1) }
-  }
-}
-
-// Whether it has room for a margin beyond that too.
+// Whether every point that steers a shape has room round it for the ink, and for a margin beyond.
 pub spec fn has_margin(shape: Shape, slice: RingSlice, margin: Int) -> Bool {
   every point: Pair {
     if is_anchor(shape, point) { has_room(slice, point.0, point.1, spread(shape) + margin, 1) }
   }
 }
+
+// Whether it has room for the ink alone.
+pub spec fn stays_in(shape: Shape, slice: RingSlice) -> Bool { has_margin(shape, slice, 0) }
 
 // The points that steer a shape.
 pub spec fn is_anchor(shape: Shape, point: Pair) -> Bool {
@@ -56,8 +54,10 @@ pub spec fn is_harmless(slice: RingSlice, x: Int, y: Int, parts: Int) -> Bool {
   squared = x * x + y * y
   (inner, outer) = (slice.band.inner * parts, slice.band.outer * parts)
 
-  // The slots are 11 mm deep, and the ink is at least 2 mm further in.
+  // The slots are 11 mm deep, and the ink is at least 2 mm further in. It's also clear of the very
+  // line that their bottoms are cut along, wherever the layout puts that.
   is_clear_of_slots = is_within(x, y, (500 * slice.band.size - 13_000) * parts)
+    and is_within(x, y, (slot_bottom(slice.band.size) - slot_margin) * parts)
   is_in_its_ring = inner * inner <= squared <= outer * outer
 
   // It's within 3.1 / copies radians of the center line, and the sides are at pi / copies.

@@ -1,11 +1,10 @@
 // Works out where each line of each copy goes on the disc.
 import ./angles { evenly_spaced, full_turn }
-import ./circles { nearer_is_within }
 import ./disc { Disc }
 import ./drawing { Drawing, Ink, Stroke }
 import ./drift { closest_copies }
 import ./fit { Fitting, Reach, RingSlice, Spot, fit }
-import ./layout { band, in_proportion, slot_bottom, slot_margin }
+import ./layout { band, in_proportion }
 import ./motion { poses }
 
 // A stroke as it's printed. Its ink spreads by `reach` to each side.
@@ -124,19 +123,4 @@ pub fn pole(slice: RingSlice) -> Mark {
 // Whether the slice holds the mark's ink, and a margin all round it.
 pub fn Mark.is_inside(self, slice: RingSlice, margin: Reach) -> Bool {
   Reach.of(@reach + margin) is some(reach) and @spots.all(spot => slice.holds(spot, reach))
-}
-
-// Here (x, y) is any speck of the ink round one of a mark's spots. Turning a copy into its place
-// doesn't change how far that is from the center, so this holds all the way round the disc.
-pub proof fn ink_never_touches_a_slot(slice: RingSlice, spot: Spot, reach: Reach, x: Int, y: Int) {
-  require slice.holds(spot, reach)
-  require -reach <= x - spot.across <= reach, -reach <= y - spot.out <= reach
-
-  spec limit = slot_bottom(slice.band.size) - slot_margin
-  claim x * x + y * y <= limit * limit
-
-  // Nor does it stray into another ring.
-  claim slice.band.inner * slice.band.inner <= x * x + y * y <= slice.band.outer * slice.band.outer
-
-  nearer_is_within(x, y, spot.across.abs() + reach, spot.out + reach, slice.band.outer)
 }
