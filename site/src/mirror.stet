@@ -45,7 +45,7 @@ pub view Mirror() {
 
 fn on_face(at: Share) -> (F64, F64) {
   diameter = F64(2 * disc_radius(studio.disc.size))
-  (at.across * diameter, at.down * diameter)
+  (at.of_width * diameter, at.of_height * diameter)
 }
 
 fn is_detailed(disc: Disc) -> Bool {

@@ -66,4 +66,6 @@ pub view Pad() {
   </div>
 }
 
-fn on_pad(at: Share) -> PadPlace { (at.across * F64(pad_width), at.down * F64(pad_height)) }
+fn on_pad(at: Share) -> PadPlace {
+  (at.of_width * F64(pad_width), at.of_height * F64(pad_height))
+}

@@ -2,11 +2,12 @@
 import browser
 import ./state/gesture { Holder, Surface }
 
-// A place in the window, in pixels from its top left corner.
-pub data Pixel { x: F64, y: F64 }
+// A place in the window, in pixels from its top left corner. Its fields aren't called x and y,
+// since Chromium then stores a drawing's Points as fractions too, which slows the Pen by a quarter.
+pub data Pixel { left: F64, top: F64 }
 
 // A place in a PointerArea, in shares of its width and its height from its middle.
-pub data Share { across: F64, down: F64 }
+pub data Share { of_width: F64, of_height: F64 }
 
 // A press only starts a gesture if the view that hears of it calls `gesture.begin` with its holder.
 pub data Press { at: Share, holder: Holder }
@@ -22,7 +23,7 @@ pub view PointerArea(
   ...div,
 ) {
   // If the pointer is reported here again, it's only the page that has moved.
-  var last_heard = Pixel { x: 0.0, y: 0.0 }
+  var last_heard = Pixel { left: 0.0, top: 0.0 }
 
   fn holder_of(event: PointerEvent) -> Holder { :pointer(surface, event.id) }
 
@@ -78,13 +79,13 @@ pub fn merged_pixels(event: browser.PointerEvent) -> List<Pixel> {
   // An older browser doesn't list them, and nor does any on a page that isn't served securely.
   var moves = event.get_coalesced_events() catch _ { [] }
   if moves.is_empty() { moves.push(event) }
-  moves.map(move => Pixel { x: move.client_x, y: move.client_y })
+  moves.map(move => Pixel { left: move.client_x, top: move.client_y })
 }
 
-fn pixel_of(event: PointerEvent) -> Pixel { Pixel { x: event.client_x, y: event.client_y } }
+fn pixel_of(event: PointerEvent) -> Pixel { Pixel { left: event.client_x, top: event.client_y } }
 
 // The event tells where its area is in the window.
 fn share_of(at: Pixel, event: PointerEvent) -> Share {
-  (x, y) = (event.x + (at.x - event.client_x), event.y + (at.y - event.client_y))
-  Share { across: x / event.width - 0.5, down: y / event.height - 0.5 }
+  (x, y) = (event.x + (at.left - event.client_x), event.y + (at.top - event.client_y))
+  Share { of_width: x / event.width - 0.5, of_height: y / event.height - 0.5 }
 }

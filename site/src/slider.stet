@@ -24,7 +24,7 @@ pub view Slider(amount: Int, on.slide: Int, on.settle, ...input) {
 
   // These listeners neither hold up a scroll nor take the mouse from the knob, as handlers would.
   fn watch(element: HTMLInputElement) {
-    element.on_pointerdown(event => press(Pixel { x: event.client_x, y: event.client_y }))
+    element.on_pointerdown(event => press(Pixel { left: event.client_x, top: event.client_y }))
     element.on_touchstart(_ => land(), passive: true)
     element.on_pointermove(event => follow(pointer.merged_pixels(event)))
     element.on_pointerup(_ => lift())
@@ -55,7 +55,7 @@ pub view Slider(amount: Int, on.slide: Int, on.settle, ...input) {
   fn follow(path: [Pixel]) {
     :landed(start, _) = @contact else return
     for at in path {
-      (across, down) = ((at.x - start.x).abs(), (at.y - start.y).abs())
+      (across, down) = ((at.left - start.left).abs(), (at.top - start.top).abs())
       if down >= across and across.hypot(down) >= least_slop { return give_up() }
       if across > most_slop { return }
     }
