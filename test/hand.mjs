@@ -117,7 +117,8 @@ test("a line ends where it's let go, even in a browser that doesn't list the mov
 test("a drag in the mirror ends at its last move, wherever it's let go", () =>
   withBrowser(async (browser) => {
     const tab = await browser.start()
-    const path = [0, 22, 44].map((degrees) => (degrees * Math.PI) / 180).map(await ringToWindow(tab))
+    const toWindow = await ringToWindow(tab)
+    const path = [0, 22, 44].map((degrees) => toWindow((degrees * Math.PI) / 180))
     for (const [i, type] of ["mousePressed", "mouseMoved", "mouseReleased"].entries()) {
       await tab.mouseAt(type, path[i])
     }
