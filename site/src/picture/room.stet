@@ -213,6 +213,7 @@ proof fn room_is_harmless(
   }
 
   if (x - at_x).abs() <= reach and (y - at_y).abs() <= reach {
+    // The speck is no further out than the far corner of its square.
     nearer_is_within(x, y, at_x.abs() + reach, reach - at_y, slice.band.outer * parts)
     nearer_is_within(0, slice.band.inner * parts, 0, -y, -y)
     wider_is_within(x, y, slice.band.outer * parts, (500 * slice.band.size - 13_000) * parts)
